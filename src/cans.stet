@@ -1,0 +1,87 @@
+// A can is one trash folder, which takes items from the folder that it's in, its top, and from
+// below that. It holds items/NUMBER, the very entry that was removed, and records/NUMBER, which
+// says where that was.
+//
+// An item is in the trash exactly when it has its name in items/. Its record is saved before it
+// moves in, and is removed after it has moved out. So a kill can leave a record with no item, which
+// means nothing, but never an item with no record.
+import file_details
+import io
+import json
+import unix { Process }
+import ./folders
+import ./names { Name }
+import ./records { Number, Record }
+import ./report { Refusal }
+
+pub type Can {
+  pub readonly top_path: List<Name>,
+  pub readonly top: io.Folder,
+  pub readonly folder: io.Folder,
+  pub readonly items: io.Folder,
+  records: io.Folder,
+}
+
+// Several users may share a top, such as /tmp, so each has a can of their own.
+pub fn folder_name() -> Name { ".tree-trash-{Process.user()}" }
+
+// Opens the can at this top, and first makes whatever it lacks.
+pub fn create(top_path: [Name]) -> Can {
+  top = io.Folder.open_to_edit(folders.path_of(top_path))
+  top.make_folders(folder_name(), mode: 0o700)
+  folder = open_own_folder(top)
+  for part in ["items", "records"] { folder.make_folders(part, mode: 0o700, durable: false) }
+  folder.sync()
+  open(top_path) else fail folder.error("", :missing)
+}
+
+// Returns none if there's no can at this top, or only the start of one that never held anything.
+pub fn open(top_path: [Name]) -> Can? {
+  {
+    top = io.Folder.open_to_edit(folders.path_of(top_path))
+    folder = open_own_folder(top)
+    items = folder.subfolder("items")
+    some(Can { top_path, records: folder.subfolder("records"), top, folder, items })
+  } catch io.Error { reason: :missing, .. } {
+    none
+  }
+}
+
+// Whoever owns the folder could read the items, and could write records that send them anywhere.
+fn open_own_folder(top: io.Folder) -> io.Folder {
+  folder = top.subfolder(folder_name())
+  if file_details.metadata_of(folder).user != Process.user() {
+    fail Refusal { reason: "{folder.name} belongs to another user" }
+  }
+
+  folder
+}
+
+// Waits until no other run is using the can.
+pub fn Can.lock(self) -> io.Lock { @folder.lock() }
+
+// The highest number that an item or a record has, or 0.
+pub fn Can.highest_number(self) -> Int {
+  (@items.list_names() + @records.list_names()).filter_map(name => name.to_int()).max() else 0
+}
+
+// Saves the records durably, so that their items may move in.
+pub fn Can.save_records(self, numbered: [(Number, Record)]) {
+  for (number, record) in numbered {
+    @records.save_new("{number}", json.encode(record), mode: 0o600, durable: false)
+  }
+
+  @records.sync_all(numbered.map(((number, _)) => "{number}"))
+  @records.sync()
+}
+
+// Moves an item in. A link is moved as it is, and isn't followed.
+pub fn Can.take_in(self, number: Number, record: Record) {
+  @top.rename_new(names.relative(record.path()), "{number}", durable: false, into: @items)
+}
+
+// Makes the moves so far durable. `left` has the folders that items left, as paths from the top.
+pub fn Can.sync_moves_in(self, left: [Text]) {
+  @items.sync()
+  @top.sync_all(left)
+}

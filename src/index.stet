@@ -1,0 +1,37 @@
+// The index is a file in the home can, and has what all of a user's cans share.
+import io
+import json { Json }
+import ./cans
+import ./folders
+import ./names { Name }
+import ./records { Number }
+import ./report { Refusal }
+
+data Index { last_number: Int = 0 }
+
+Index is Json { is_saved = true }
+
+fn index_path(home: [Name]) -> Path { "{folders.path_of(home + [cans.folder_name()])}/index.json" }
+
+fn decode(saved: [u8]?, path: Path) -> Index {
+  json.decode_saved<Index>(saved else return Index {}) catch e {
+    fail Refusal { reason: "{path} is damaged: {e}" }
+  }
+}
+
+// Reserves `count` numbers in a row, and returns the first. A number isn't used again after its
+// item is restored, so an old listing never names the wrong item. They're all above
+// `highest_in_can`, in case the index was lost.
+pub fn reserve_numbers(home: [Name], count: Size, highest_in_can: Int) -> Number {
+  var before = 0
+  path = index_path(home)
+  io.update(path, saved => {
+    var index = decode(saved, path)
+    before = max(index.last_number, highest_in_can)
+    index.last_number = before.checked_add(count)
+      else fail Refusal { reason: "no numbers are left" }
+    json.encode(index).into_bytes()
+  })
+
+  before + 1
+}

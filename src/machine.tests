@@ -1,0 +1,53 @@
+// Helpers for the tests that run the real main on a simulated machine. There the home folder and
+// the working folder are both /here, and the clock starts at 2027-03-01 09:00 UTC.
+import file_details
+import io
+import system
+import server/scenarios { CommandResult, main_host, run_command }
+
+pub const can = ".tree-trash-0"
+
+// Runs a scene on a machine that starts with these files.
+pub fn with_machine(main: concurrent fn() -> u8, files: [(Str, [u8])], scene: fn()) {
+  scenarios.run(main, autostart: false, settings: ["HOME=/here", "TZ=UTC"], files: files, () => {
+    on_disk(() => io.remove("data"))  // The machine starts with this folder, for a server.
+    scene()
+  })
+}
+
+// Runs a command that has to succeed, and returns what it printed.
+pub fn run_ok(arguments: Str) -> Text {
+  outcome = run_command(arguments)
+  expect outcome.stderr == "" and outcome.exit_code == 0
+  outcome.stdout
+}
+
+// The result of a command that prints nothing but this problem.
+pub fn refused(problem: Str) -> CommandResult {
+  CommandResult { exit_code: 1, stderr: "trash: {problem}\n" }
+}
+
+// Describes all that's in a folder, apart from cans, as in "d/ d/file=contents link->target".
+pub fn tree(folder: Str = ".") -> Text {
+  main_host()
+    .run_function(
+      () => {
+        io
+          .walk(system.any_path(folder), enter: below => not below.ends_with(can))
+          .filter(entry => not entry.name.ends_with(can))
+          .map(entry => match entry.stat.kind {
+            :folder => "{entry.name}/"
+            :link => "{entry.name}->{file_details.link_target(entry.path).utf8_lossy()}"
+            else => "{entry.name}={io.read_text(entry.path)}"
+          })
+          .join(" ")
+      } catch e {
+        panic("{e}")
+      }
+    )
+}
+
+// Changes the machine's files, as another program would.
+pub fn on_disk(change: fn() fails io.Error) {
+  main_host().run_function(() => change() catch e { panic("{e}") })
+}

@@ -1,0 +1,72 @@
+// trash put: moves entries into the trash.
+import io
+import ./cans { Can }
+import ./folders
+import ./index
+import ./names { Name }
+import ./records { Number, Record }
+import ./report { Refusal, Report }
+
+// An entry that may be trashed, as the user spelled it, and the record that it will have.
+data Target { given: Text, record: Record }
+
+pub fn put(operands: [Text], edit report: Report) {
+  home = folders.home()
+  var targets = List<Target>()
+  for given in operands {
+    targets.push(examine(given, home) catch e {
+      report.problems.push(cant_trash(given, match e {
+        io.Error(error) => "{error.reason}"
+        Refusal(refusal) => refusal.reason
+      }))
+
+      continue
+    })
+  }
+
+  if not targets.is_empty() { put_in(cans.create(home), home, targets, edit report) }
+}
+
+fn cant_trash(given: Str, reason: Str) -> Text { "can't trash {given}: {reason}" }
+
+fn examine(given: Str, home: [Name]) -> Target {
+  (folder_text, name) = names.split_last(given)
+    else fail Refusal { reason: "give its name, and not ., .. or /" }
+
+  // Only the folder is resolved, so that a link is trashed itself, even with a slash after it.
+  folder = folders.resolve(folder_text)
+  path = folder + [name]
+  on_disk = folders.path_of(path)
+  stat = io.stat_no_follow(on_disk) else fail io.error(on_disk, :missing)
+  if given.ends_with("/") and stat.kind is not :folder | :link {
+    fail io.error(on_disk, :not_folder)
+  }
+
+  if path.has(cans.folder_name()) { fail Refusal { reason: "it's part of the trash" } }
+  if home.starts_with(path) { fail Refusal { reason: "it holds the trash" } }
+
+  below_top = folder.strip_prefix(home) else fail Refusal { reason: "it's outside the home folder" }
+  parents = folders.describe_way(io.Folder.open_to_read(folders.path_of(home)), below_top)
+  Target { given, record: Record { removed_at: Clock.now(), parents, name } }
+}
+
+// The targets share their syncs, so a long list takes little longer than one.
+fn put_in(can: Can, home: [Name], targets: [Target], edit report: Report) {
+  _lock = can.lock()
+  first = index.reserve_numbers(home, targets.size, can.highest_number())
+  var numbered = List<(Number, Record)>()
+  for at, target in targets { numbered.push((first + at, target.record)) }
+  can.save_records(numbered)
+
+  var left = Set<Text>()
+  for at, (number, record) in numbered {
+    can.take_in(number, record) catch e {
+      report.problems.push(cant_trash(targets[at].given, "{e.reason}"))
+      continue
+    }
+
+    left.add(names.relative(record.parents.map(parent => parent.name)))
+  }
+
+  can.sync_moves_in(left.keys())
+}

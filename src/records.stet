@@ -1,0 +1,26 @@
+// What's saved about each deletion: where the item was, and when it was removed.
+import json { Json }
+import ./names { Name }
+
+// Tells deletions apart. Numbers rise in the order of deletion, whatever the clock does.
+pub type Number = Int where it >= 1
+
+// A folder that was above an item, with all that it takes to rebuild it.
+pub data Parent { name: Name, mode: Mode, user: OwnerId, group: OwnerId }
+
+pub type Mode = Int where 0 <= it <= 0o7777
+pub type OwnerId = Int where 0 <= it < 0xffff_ffff
+
+// `parents` begins just below the folder that holds the trash, and ends with the item's own.
+pub data Record { removed_at: Moment, parents: List<Parent>, name: Name }
+
+pub Record is Json { is_saved = true }
+
+// The item's old path, from the folder that holds the trash.
+pub fn Record.path(self) -> List<Name> { @parents.map(parent => parent.name) + [@name] }
+
+test "a record can't name a place outside its folder" {
+  saved = `{"removed_at":"2027-01-06T13:00:00Z","parents":[],"name":"NAME"}`
+  expect json.try_decode<Record>(saved) is not none
+  expect json.try_decode<Record>(saved.replace("NAME", each("..", ".", "", "a/b"))) is none
+}

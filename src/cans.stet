@@ -60,9 +60,23 @@ fn open_own_folder(top: io.Folder) -> io.Folder {
 // Waits until no other run is using the can.
 pub fn Can.lock(self) -> io.Lock { @folder.lock() }
 
+// The numbers of the items in the can.
+pub fn Can.numbers(self) -> List<Number> { @items.list_names().filter_map(number_named) }
+
+fn number_named(name: Text) -> Number? {
+  number = try Number.of(try name.to_int())
+  if name == "{number}" { number } else { none }
+}
+
+pub fn Can.record(self, number: Number) -> Record {
+  json.decode_saved<Record>(@records.read("{number}")) catch json.Error(e) {
+    fail Refusal { reason: "its record is damaged: {e}" }
+  }
+}
+
 // The highest number that an item or a record has, or 0.
 pub fn Can.highest_number(self) -> Int {
-  (@items.list_names() + @records.list_names()).filter_map(name => name.to_int()).max() else 0
+  (@items.list_names() + @records.list_names()).filter_map(number_named).max() else 0
 }
 
 // Saves the records durably, so that their items may move in.

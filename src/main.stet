@@ -3,22 +3,31 @@
 import cli
 import io
 import system
+import zone { Zone }
+import ./listing
 import ./put
 import ./report { Refusal, Report }
+import ./trash
 
 // Removes files and folders reversibly.
 data Options { command: Command }
 
 type Command =
   | put(paths: Paths)  // move files, folders or links into the trash
+  | list               // list the deletions, oldest first
 
 type Paths = List<Text> where it.size > 0
 
 Options is cli.Cli { command as "COMMAND" }
 
+fn local_zone() -> Zone {
+  zone.local(system.time_zone()) catch e { fail Refusal { reason: "{e}" } }
+}
+
 fn run(command: Command, edit report: Report) {
   match command {
     :put(paths) => put.put(paths, edit report)
+    :list => listing.list(trash.open(edit report), local_zone(), edit report)
   }
 }
 

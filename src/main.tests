@@ -1,7 +1,7 @@
 // These tests run the real main on a simulated machine.
 import file_details
 import io
-import server/scenarios { CommandResult, read_file, run_command }
+import server/scenarios { CommandResult, read_file, run_command, wait, write_file }
 import ./machine { can, on_disk, refused, run_ok, tree }
 
 fn with_files(files: [(Str, [u8])], scene: fn()) { machine.with_machine(main, files, scene) }
@@ -53,5 +53,39 @@ test "a can that's a link or another user's isn't used" with scenarios {
 
     expect run_command("put a").exit_code == 1
     expect tree() == "a=A theirs/ theirs/x=X"
+  })
+}
+
+test "the listing tells several deletions of one path apart" with scenarios {
+  with_files([("a", "first"), ("d/b", "B")], () => {
+    expect run_ok("list") == ""
+    _ = run_ok("put a d")
+    wait(90s)
+    write_file("a", "2")
+    _ = run_ok("put a")
+    expect run_ok("list").lines() == [
+      "ID  REMOVED              WHAT             PATH",
+      " 1  2027-03-01 09:00:00  file, 5 bytes    /here/a",
+      " 2  2027-03-01 09:00:00  folder, 1 entry  /here/d",
+      " 3  2027-03-01 09:01:30  file, 1 byte     /here/a",
+    ]
+    expect run_ok("TZ=JST-9 list").contains("2027-03-01 18:01:30")
+  })
+}
+
+test "a name can't add a line to the listing" with scenarios {
+  with_files([("a\nb", "")], () => {
+    _ = run_ok("put 'a\nb'")
+    expect run_ok("list").lines().size == 2
+  })
+}
+
+test "a damaged record is reported, and hides nothing else" with scenarios {
+  with_files([("a", "A"), ("b", "B")], () => {
+    _ = run_ok("put a b")
+    write_file("{can}/records/1", "torn")
+    listed = run_command("list")
+    expect listed.exit_code == 1 and listed.stdout.contains("/here/b")
+    expect listed.stderr.starts_with("trash: the origin of /here/{can}/items/1 is unknown")
   })
 }

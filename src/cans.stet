@@ -22,13 +22,10 @@ pub type Can {
   records: io.Folder,
 }
 
-// Several users may share a top, such as /tmp, so each has a can of their own.
-pub fn folder_name() -> Name { ".tree-trash-{Process.user()}" }
-
 // Opens the can at this top, and first makes whatever it lacks.
 pub fn create(top_path: [Name]) -> Can {
   top = io.Folder.open_to_edit(folders.path_of(top_path))
-  top.make_folders(folder_name(), mode: 0o700)
+  top.make_folders(folders.can_name(), mode: 0o700)
   folder = open_own_folder(top)
   for part in ["items", "records"] { folder.make_folders(part, mode: 0o700, durable: false) }
   folder.sync()
@@ -49,7 +46,7 @@ pub fn open(top_path: [Name]) -> Can? {
 
 // Whoever owns the folder could read the items, and could write records that send them anywhere.
 fn open_own_folder(top: io.Folder) -> io.Folder {
-  folder = top.subfolder(folder_name())
+  folder = top.subfolder(folders.can_name())
   if file_details.metadata_of(folder).user != Process.user() {
     fail Refusal { reason: "{folder.name} belongs to another user" }
   }
@@ -95,7 +92,29 @@ pub fn Can.take_in(self, number: Number, record: Record) {
 }
 
 // Makes the moves so far durable. `left` has the folders that items left, as paths from the top.
-pub fn Can.sync_moves_in(self, left: [Text]) {
+pub fn Can.finish_moves_in(self, left: [Text]) {
   @items.sync()
   @top.sync_all(left)
+  @remove_unused_records()
+}
+
+// Moves what's at `from` in items/ to `to` in the folder `into`. The system checks that the name is
+// free and moves the entry in one step, so nothing is replaced, even if it has only just appeared.
+pub fn Can.take_out(self, from: Str, into: io.Folder, to: Str) {
+  @items.rename_new(from, to, durable: false, into: into)
+}
+
+// Makes the moves so far durable. `entered` has the folders that changed, as paths from the top.
+pub fn Can.finish_moves_out(self, entered: [Text]) {
+  @top.sync_all(entered)
+  @items.sync()
+  @remove_unused_records()
+}
+
+// items/ has to be synced first, or a power cut could bring an item back without its record.
+fn Can.remove_unused_records(self) {
+  in_use = Set.of(@items.list_names())
+  for name in @records.list_names() {
+    if not in_use.has(name) { @records.remove(name, durable: false) }
+  }
 }

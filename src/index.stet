@@ -1,7 +1,6 @@
 // The index is a file in the home can, and has what all of a user's cans share.
 import io
 import json { Json }
-import ./cans
 import ./folders
 import ./names { Name }
 import ./records { Number }
@@ -11,7 +10,7 @@ data Index { last_number: Int = 0 }
 
 Index is Json { is_saved = true }
 
-fn index_path(home: [Name]) -> Path { "{folders.path_of(home + [cans.folder_name()])}/index.json" }
+fn index_path(home: [Name]) -> Path { "{folders.path_of(home + [folders.can_name()])}/index.json" }
 
 fn decode(saved: [u8]?, path: Path) -> Index {
   json.decode_saved<Index>(saved else return Index {}) catch e {

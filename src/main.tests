@@ -89,3 +89,67 @@ test "a damaged record is reported, and hides nothing else" with scenarios {
     expect listed.stderr.starts_with("trash: the origin of /here/{can}/items/1 is unknown")
   })
 }
+
+test "a path restores its newest deletion, and an ID restores that one" with scenarios {
+  with_files([("a", "1")], () => {
+    for next in ["2", "3"] {
+      _ = run_ok("put a")
+      write_file("a", next)
+    }
+
+    _ = run_ok("put a")
+    (request, expected) = each(("a", "a=3"), ("--id 1", "a=1"), ("--id 2 /here/x/../a ./a", "a=2"))
+    expect run_ok("restore {request}") == "restored /here/a\n"
+    expect tree() == expected
+    expect run_ok("list").lines().size == 3
+  })
+}
+
+test "a restore leaves no record behind, and its ID isn't used again" with scenarios {
+  with_files([("a", "A")], () => {
+    _ = run_ok("put a")
+    _ = run_ok("restore a")
+    expect tree("{can}/records") == ""
+    _ = run_ok("put a")
+    expect run_command("restore --id 1") == refused("nothing in the trash has the ID 1")
+    expect run_command("restore b") == refused("nothing in the trash matches b")
+    expect run_command("restore").exit_code == 2
+  })
+}
+
+type Occupant = file | empty_folder | dangling_link
+
+test "a restore never overwrites what has the old name" with scenarios {
+  with_files([(each("a", "a/inside"), "old")], () => {
+    _ = run_ok("put a")
+    occupant = each(Occupant.all)
+    on_disk(() => match occupant {
+      :file => io.save("a", "new")
+      :empty_folder => io.make_folders("a")
+      :dangling_link => file_details.make_symlink("nothing", "a")
+    })
+
+    before = (tree(), tree(can))
+    expect run_command("restore a")
+      == refused("/here/a (ID 1) stays in the trash: /here/a: it already exists")
+    expect (tree(), tree(can)) == before
+  })
+}
+
+test "a folder comes back before what was removed from it" with scenarios {
+  with_files([("d/e/a", "A"), ("d/b", "B")], () => {
+    _ = run_ok("put d/e/a d/e d")
+    expect run_ok("restore d/e/a d d/e").lines()
+      == ["restored /here/d", "restored /here/d/e", "restored /here/d/e/a"]
+    expect tree() == "d/ d/b=B d/e/ d/e/a=A"
+  })
+}
+
+test "a path may lead through a link" with scenarios {
+  with_files([("d/e/a", "A")], () => {
+    on_disk(() => file_details.make_symlink("d/e", "link"))
+    _ = run_ok("put link/a")
+    path = each("link/a", "d/e/a", "link/../e/a", "link/gone/../a")
+    expect run_ok("restore {path}") == "restored /here/d/e/a\n"
+  })
+}

@@ -42,7 +42,7 @@ fn examine(given: Str, home: [Name]) -> Target {
     fail io.error(on_disk, :not_folder)
   }
 
-  if path.has(cans.folder_name()) { fail Refusal { reason: "it's part of the trash" } }
+  if path.has(folders.can_name()) { fail Refusal { reason: "it's part of the trash" } }
   if home.starts_with(path) { fail Refusal { reason: "it holds the trash" } }
 
   below_top = folder.strip_prefix(home) else fail Refusal { reason: "it's outside the home folder" }
@@ -68,5 +68,5 @@ fn put_in(can: Can, home: [Name], targets: [Target], edit report: Report) {
     left.add(names.relative(record.parents.map(parent => parent.name)))
   }
 
-  can.sync_moves_in(left.keys())
+  can.finish_moves_in(left.keys())
 }

@@ -12,3 +12,17 @@ mkfifo pipe
 "$PROGRAM" put link/ pipe
 test "$(ls)" = folder
 test "$(cat folder/file)" = kept
+"$PROGRAM" restore link pipe
+test -L link && test -p pipe || exit 1
+
+# Trashing the working folder takes the shell into the can, and the old path still works from there.
+(cd folder && "$PROGRAM" put ../folder && "$PROGRAM" restore ../folder)
+test "$(cat folder/file)" = kept
+
+# A name needn't be UTF-8, and may look like an option.
+odd=$(printf -- '-\377\n.')
+echo odd > "./$odd"
+"$PROGRAM" put -- "$odd"
+test "$("$PROGRAM" list | wc -l)" = 2
+"$PROGRAM" restore -- "$odd"
+test "$(cat "./$odd")" = odd

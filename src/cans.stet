@@ -11,7 +11,7 @@ import json
 import unix { Process }
 import ./folders
 import ./names { Name }
-import ./records { Number, Record }
+import ./records { Number, OwnerId, Parent, Record }
 import ./report { Refusal }
 
 pub type Can {
@@ -102,6 +102,39 @@ pub fn Can.finish_moves_in(self, left: [Text]) {
 // free and moves the entry in one step, so nothing is replaced, even if it has only just appeared.
 pub fn Can.take_out(self, from: Str, into: io.Folder, to: Str) {
   @items.rename_new(from, to, durable: false, into: into)
+}
+
+// A folder is rebuilt under this name in the can, and then moved. So it never has its real name
+// with the wrong permissions, even after a kill.
+const draft = "new-folder"
+
+// Makes an empty folder like `parent` at `path`, from the top. It's durable when this returns.
+pub fn Can.rebuild(self, parent: Parent, path: Str) {
+  _ = @folder.remove_folder_if_empty(draft, durable: false)
+  @folder.make_folders(draft, mode: 0o700, durable: false)
+
+  // Its owner has to be able to fill it, and a group that it didn't have mustn't gain any access.
+  var mode = parent.mode | 0o700
+  if not @give_draft(parent.user, parent.group) and not @give_draft(none, parent.group) {
+    mode &= 0o5707
+  }
+
+  file_details.set_metadata(@folder, draft, mode: mode)
+  @folder.rename_new(draft, path, into: @top)
+}
+
+// Returns false if this user may not give a folder to that user or group.
+fn Can.give_draft(self, user: OwnerId?, group: OwnerId) -> Bool {
+  file_details.set_metadata(
+    @folder,
+    draft,
+    user: user,
+    group: group,
+  ) catch io.Error { reason: :denied, .. } {
+    return false
+  }
+
+  true
 }
 
 // Makes the moves so far durable. `entered` has the folders that changed, as paths from the top.

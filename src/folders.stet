@@ -68,13 +68,15 @@ fn working_folder() -> List<Name> {
   actual else []
 }
 
+// Describes the folder at `path` below `start`. It fails if that's anything else, even a link to
+// one.
+pub fn describe(start: io.Folder, path: [Name]) -> Parent {
+  name = path.last() else panic("a folder below another has a name")
+  details = file_details.metadata_of(start.subfolder(names.relative(path)))
+  Parent { name, mode: details.mode, user: details.user, group: details.group }
+}
+
 // Describes each folder on the way down `path`, which begins below `start`.
 pub fn describe_way(start: io.Folder, path: [Name]) -> List<Parent> {
-  var parents = List<Parent>()
-  for at, name in path {
-    details = file_details.metadata_of(start.subfolder(names.relative(path[..at + 1])))
-    parents.push(Parent { name, mode: details.mode, user: details.user, group: details.group })
-  }
-
-  parents
+  List.filled_by(path.size, at => describe(start, path[..at + 1]))
 }

@@ -153,3 +153,45 @@ test "a path may lead through a link" with scenarios {
     expect run_ok("restore {path}") == "restored /here/d/e/a\n"
   })
 }
+
+test "parents that are gone are rebuilt, with their permissions" with scenarios {
+  with_files([("d/e/a", "A")], () => {
+    on_disk(() => {
+      file_details.chown("d", none, 7)
+      file_details.chmod("d", 0o2770)
+      file_details.chmod("d/e", 0o700)
+    })
+
+    _ = run_ok("put d/e/a")
+    on_disk(() => io.remove_tree("d"))
+    expect run_ok("restore d/e/a").lines()
+      == ["rebuilt /here/d", "rebuilt /here/d/e", "restored /here/d/e/a"]
+    expect tree() == "d/ d/e/ d/e/a=A"
+    on_disk(() => {
+      expect file_details.metadata("d", false) is some(d) and d.mode == 0o2770 and d.group == 7
+      expect file_details.metadata("d/e", false)?.mode == 0o700
+    })
+  })
+}
+
+test "only a folder that can be trusted takes the place of a parent" with scenarios {
+  with_files([("d/a", "A"), ("other/b", "B")], () => {
+    _ = run_ok("put d/a")
+    occupant = each("file", "link", "another user's")
+    on_disk(() => {
+      io.remove("d")
+      match occupant {
+        "file" => io.save("d", "new")
+        "link" => file_details.make_symlink("other", "d")
+        else => {
+          io.make_folders("d")
+          file_details.chown("d", 7, none)
+        }
+      }
+    })
+
+    before = tree()
+    expect run_command("restore d/a").stderr.contains("/here/d/a (ID 1) stays in the trash")
+    expect tree() == before and tree("{can}/items") == "1=A"
+  })
+}

@@ -1,6 +1,7 @@
-// Works out which deletions a command line asks for.
+// Works out which pieces of the trash a command line asks for.
 import ./folders
 import ./names { Name }
+import ./pieces { Piece }
 import ./records { Number }
 import ./report { Report }
 import ./trash { Deletion, Trash }
@@ -12,36 +13,55 @@ fn Request.admits(self, deletion: Deletion) -> Bool {
   @numbers.is_empty() or @numbers.has(deletion.number)
 }
 
-// Returns positions in `trash.deletions`, with the newest first. A path stands for its newest
-// deletion.
-pub fn choose(trash: Trash, request: Request, edit report: Report) -> List<Size> {
-  var admitted = List<Size>(), by_origin = Map<List<Name>, List<Size>>()
-  for at, deletion in trash.deletions {
-    if request.admits(deletion) {
-      admitted.push(at)
-      by_origin.get_or_insert(deletion.origin, []).push(at)
-    }
-  }
-
+// Returns the pieces in the order to restore them. A path stands for its newest deletion, whether
+// it was trashed by itself or inside a folder.
+pub fn choose(trash: Trash, request: Request, edit report: Report) -> List<Piece> {
+  candidates = Candidates(trash, request)
   for number in request.numbers {
-    if not admitted.any(at => trash.deletions[at].number == number) {
+    if not candidates.all.any(at => trash.deletions[at].number == number) {
       report.problems.push("nothing in the trash has the ID {number}")
     }
   }
 
-  if request.paths.is_empty() { return admitted }
+  if request.paths.is_empty() { return candidates.all.map(at => Piece { deletion: at }) }
 
-  var chosen = List<Size>()
+  var chosen = List<Piece>()
   for given in request.paths {
-    found = folders.spellings(given).flat_map(path => copy by_origin.get(path) else [])
-    if found.min() is some(newest) {
+    found = folders.spellings(given).flat_map(path => candidates.versions_of(path))
+    if found.min_by(piece => piece.deletion) is some(newest) {
       chosen.push(newest)
     } else {
       report.problems.push("nothing in the trash matches {given}")
     }
   }
 
-  chosen.sort()
-  chosen.dedup()
-  chosen
+  pieces.in_restoring_order(chosen)
+}
+
+// The deletions that a request admits, as positions in `trash.deletions`.
+type Candidates { trash: read Trash, all: List<Size>, by_origin: Map<List<Name>, List<Size>> }
+
+fn Candidates.new(trash: Trash, request: Request) -> Candidates {
+  var all = List<Size>(), by_origin = Map<List<Name>, List<Size>>()
+  for at, deletion in trash.deletions {
+    if request.admits(deletion) {
+      all.push(at)
+      by_origin.get_or_insert(deletion.origin, []).push(at)
+    }
+  }
+
+  Candidates { trash, all, by_origin }
+}
+
+// Finds what had exactly this path: items, and parts of folders that were above it.
+fn Candidates.versions_of(self, path: [Name]) -> List<Piece> {
+  var found = List<Piece>()
+  for size in 1..=path.size {
+    for at in @by_origin.get(path[..size]) else continue {
+      piece = Piece { deletion: at, inner: path[size..] }
+      if @trash.has(piece) { found.push(piece) }
+    }
+  }
+
+  found
 }

@@ -195,3 +195,35 @@ test "only a folder that can be trusted takes the place of a parent" with scenar
     expect tree() == before and tree("{can}/items") == "1=A"
   })
 }
+
+test "part of a trashed folder comes back, and the rest stays" with scenarios {
+  with_files([("d/e/a", "A"), ("d/e/b", "B"), ("d/f/c", "C")], () => {
+    on_disk(() => file_details.chmod("d/e", 0o700))
+    _ = run_ok("put d")
+    expect run_ok("restore d/e/a d/f/c d/f").lines()
+      == ["rebuilt /here/d", "rebuilt /here/d/e", "restored /here/d/e/a", "restored /here/d/f"]
+    expect tree() == "d/ d/e/ d/e/a=A d/f/ d/f/c=C"
+    expect tree("{can}/items") == "1/ 1/e/ 1/e/b=B"
+    on_disk(() => { expect file_details.metadata("d/e", false)?.mode == 0o700 })
+  })
+}
+
+test "a path's newest version may be inside a trashed folder" with scenarios {
+  with_files([("d/a", "1"), ("d/b", "B")], () => {
+    _ = run_ok("put d/a d/b")
+    write_file("d/a", "2")
+    _ = run_ok("put d")
+    _ = run_ok("restore d/a d/b")
+    expect tree() == "d/ d/a=2 d/b=B"
+  })
+}
+
+test "what a trashed link leads to isn't part of the trash" with scenarios {
+  with_files([("d/a", "A"), ("outside/b", "B")], () => {
+    on_disk(() => file_details.make_symlink("/here/outside", "d/link"))
+    _ = run_ok("put d")
+    path = each("d/link/b", "d/a/b", "d/nothing")
+    expect run_command("restore {path}") == refused("nothing in the trash matches {path}")
+    expect tree() == "outside/ outside/b=B"
+  })
+}

@@ -4,45 +4,45 @@ import unix { Process }
 import ./cans { Can }
 import ./folders
 import ./names { Name }
+import ./pieces { Piece }
 import ./records { Parent }
 import ./report { Refusal, Report }
-import ./trash { Deletion, Trash }
+import ./trash { Trash }
 
-// `chosen` has positions in `trash.deletions`, with the newest first. That undoes the deletions in
-// reverse, so a folder is back before the entries that were removed from it earlier.
-pub fn restore(trash: Trash, chosen: [Size], edit report: Report) {
-  for can_at, can in trash.cans {
-    var restorer = Restorer { can }
-    for at in chosen {
-      if trash.deletions[at].can == can_at { restorer.restore(trash.deletions[at], edit report) }
-    }
-
-    if not restorer.entered.is_empty() { can.finish_moves_out(restorer.entered.keys()) }
+// Restores the pieces in the order given. One that can't be restored stays in the trash.
+pub fn restore(trash: Trash, chosen: [Piece], edit report: Report) {
+  for can_at, of_can in chosen.group_by(piece => trash.deletions[piece.deletion].can) {
+    can = trash.cans[can_at]
+    var restorer = Restorer { trash, can }
+    for piece in of_can { restorer.restore(piece, edit report) }
+    can.finish_moves_out(restorer.entered.keys())
   }
 }
 
 // One restore's work in one can. Its paths are from the can's top. `entered` has the folders that
 // have yet to be synced.
-type Restorer { can: read Can, entered: Set<Text> = Set() }
+type Restorer { trash: read Trash, can: read Can, entered: Set<Text> = Set() }
 
-fn Restorer.restore(edit self, deletion: Deletion, edit report: Report) {
-  @bring_back(deletion, edit report) catch e {
+fn Restorer.restore(edit self, piece: Piece, edit report: Report) {
+  @bring_back(piece, edit report) catch e {
     reason = match e {
       io.Error(error) => error.unquoted()
       Refusal(refusal) => refusal.reason
     }
 
-    shown = names.absolute(deletion.origin)
-    report.problems.push("{shown} (ID {deletion.number}) stays in the trash: {reason}")
+    shown = names.absolute(@trash.origin_of(piece))
+    number = @trash.deletions[piece.deletion].number
+    report.problems.push("{shown} (ID {number}) stays in the trash: {reason}")
   }
 }
 
-fn Restorer.bring_back(edit self, deletion: Deletion, edit report: Report) {
+fn Restorer.bring_back(edit self, piece: Piece, edit report: Report) {
+  record = @trash.record_of(piece)
   var folder = List<Name>()
-  for parent in deletion.record.parents { folder = @enter(folder, parent, edit report) }
+  for parent in record.parents { folder = @enter(folder, parent, edit report) }
 
-  path = folder + [deletion.record.name]
-  @can.take_out("{deletion.number}", @can.top, names.relative(path))
+  path = folder + [record.name]
+  @can.take_out(names.relative(@trash.path_in_can(piece)), @can.top, names.relative(path))
   @entered.add(names.relative(folder))
   report.lines.push("restored {@shown(path)}")
 }

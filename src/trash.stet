@@ -3,6 +3,7 @@ import io
 import ./cans { Can }
 import ./folders
 import ./names { Name }
+import ./pieces { Piece }
 import ./records { Number, Record }
 import ./report { Report }
 
@@ -38,4 +39,35 @@ fn Trash.add(edit self, take can: Can, edit report: Report) {
   }
 
   @cans.push(can)
+}
+
+pub fn Trash.can_of(self, piece: Piece) -> read Can { @cans[@deletions[piece.deletion].can] }
+
+// The absolute path that the piece had when it was removed.
+pub fn Trash.origin_of(self, piece: Piece) -> List<Name> {
+  @deletions[piece.deletion].origin + piece.inner
+}
+
+// Where the piece is now, in its can's items/.
+pub fn Trash.path_in_can(self, piece: Piece) -> List<Name> {
+  var path: List<Name> = ["{@deletions[piece.deletion].number}"]
+  path + piece.inner
+}
+
+// What a trashed link leads to isn't in the trash.
+pub fn Trash.has(self, piece: Piece) -> Bool {
+  @can_of(piece).items
+      .exists(names.relative(@path_in_can(piece))) catch io.Error { reason: :link, .. } {
+    false
+  }
+}
+
+// The piece's record, as it would be if the piece had been trashed by itself.
+pub fn Trash.record_of(self, piece: Piece) -> Record {
+  record = @deletions[piece.deletion].record
+  name = piece.inner.last() else return record
+  path = @path_in_can(piece)
+  var within = folders.describe_way(@can_of(piece).items, path[..path.size - 1])
+  within[0].name = record.name
+  Record { removed_at: record.removed_at, parents: record.parents + within, name }
 }

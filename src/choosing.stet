@@ -7,14 +7,18 @@ import ./report { Report }
 import ./trash { Deletion, Trash }
 
 // With no numbers, a deletion may have any.
-pub data Request { paths: List<Text>, numbers: List<Number> }
+pub data Request { paths: List<Text>, numbers: List<Number>, reach: Reach }
+
+// What a path stands for. In either case, it may have been trashed by itself or inside a folder.
+pub type Reach =
+  | newest  // its newest deletion
+  | tree    // every deletion of it, and of what was below it
 
 fn Request.admits(self, deletion: Deletion) -> Bool {
   @numbers.is_empty() or @numbers.has(deletion.number)
 }
 
-// Returns the pieces in the order to restore them. A path stands for its newest deletion, whether
-// it was trashed by itself or inside a folder.
+// Returns the pieces in the order to restore them. With no paths, that's all that it admits.
 pub fn choose(trash: Trash, request: Request, edit report: Report) -> List<Piece> {
   candidates = Candidates(trash, request)
   for number in request.numbers {
@@ -27,11 +31,20 @@ pub fn choose(trash: Trash, request: Request, edit report: Report) -> List<Piece
 
   var chosen = List<Piece>()
   for given in request.paths {
-    found = folders.spellings(given).flat_map(path => candidates.versions_of(path))
-    if found.min_by(piece => piece.deletion) is some(newest) {
+    spellings = folders.spellings(given)
+    versions = spellings.flat_map(path => candidates.versions_of(path))
+    if request.reach is :newest and versions.min_by(piece => piece.deletion) is some(newest) {
       chosen.push(newest)
-    } else {
+      continue
+    }
+
+    tree = versions + spellings.flat_map(path => candidates.below(path))
+    if tree.is_empty() {
       report.problems.push("nothing in the trash matches {given}")
+    } else if request.reach is :newest {
+      report.problems.push("{given} isn't in the trash, but --tree restores what was below it")
+    } else {
+      chosen.append(tree)
     }
   }
 
@@ -64,4 +77,9 @@ fn Candidates.versions_of(self, path: [Name]) -> List<Piece> {
   }
 
   found
+}
+
+// Finds the items that were anywhere below this path.
+fn Candidates.below(self, path: [Name]) -> List<Piece> {
+  @all.filter(at => @trash.deletions[at].origin.starts_with(path)).map(at => Piece { deletion: at })
 }

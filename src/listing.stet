@@ -2,24 +2,41 @@
 import io
 import zone { Zone }
 import ./names
+import ./pieces { Piece }
 import ./report { Report }
-import ./trash { Deletion, Trash }
+import ./trash { Trash }
 
 // Prints the oldest first, so the latest deletions end up next to the prompt.
-pub fn list(trash: Trash, local: Zone, edit report: Report) {
+pub fn list(trash: Trash, chosen: [Piece], shows_contents: Bool, local: Zone, edit report: Report) {
   var rows: List<Row> = [Row { id: "ID", removed: "REMOVED", what: "WHAT", path: "PATH" }]
-  for deletion in reverse trash.deletions { rows.push(row(trash, deletion, local)) }
+  for piece in chosen.sorted_by(piece => -piece.deletion) {
+    rows.push(row(trash, piece, local))
+    if shows_contents {
+      for part in contents(trash, piece, edit report) { rows.push(row(trash, part, local)) }
+    }
+  }
+
   if rows.size > 1 { report.lines.append(aligned(rows)) }
+}
+
+// Returns all that's inside a piece, at any depth.
+fn contents(trash: Trash, piece: Piece, edit report: Report) -> List<Piece> {
+  items = trash.can_of(piece).items
+  path = names.relative(trash.path_in_can(piece))
+  if items.stat(path)?.kind != :folder { return [] }
+  entries = items.walk(path, _ => true, (_, failure) => report.problems.push(failure.unquoted()))
+  entries.map(entry => Piece { ..piece, inner: names.follow(piece.inner, entry.name) })
 }
 
 data Row { id: Text, removed: Text, what: Text, path: Text }
 
-fn row(trash: Trash, deletion: Deletion, local: Zone) -> Row {
+fn row(trash: Trash, piece: Piece, local: Zone) -> Row {
+  deletion = trash.deletions[piece.deletion]
   Row {
     id: "{deletion.number}",
     removed: local.format("%F %T", deletion.record.removed_at),
-    what: describe(trash.cans[deletion.can].items, "{deletion.number}"),
-    path: names.absolute(deletion.origin),
+    what: describe(trash.can_of(piece).items, names.relative(trash.path_in_can(piece))),
+    path: names.absolute(trash.origin_of(piece)),
   }
 }
 

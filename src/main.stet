@@ -16,37 +16,62 @@ import ./trash
 data Options { command: Command }
 
 type Command =
-  | put(paths: Paths)                    // move files, folders or links into the trash
-  | list                                 // list the deletions, oldest first
-  | restore(paths: List<Text>, Restore)  // move the newest deletion of each path back
+  | put(paths: Paths)                      // move files, folders or links into the trash
+  | list(paths: List<Text>, Listing)       // list the deletions at or below the paths, oldest first
+  | restore(paths: List<Text>, Restoring)  // move the newest deletion of each path back
 
-data Restore {
-  ids: List<Number>,  // only the deletion that the listing gives this ID
+data Listing {
+  ids: List<Number>,  // only the deletion with this ID
+  contents: Bool,     // also list what's inside each folder
+}
+
+data Restoring {
+  ids: List<Number>,  // only the deletion with this ID
+  tree: Bool,         // restore every deletion at or below the paths
 }
 
 type Paths = List<Text> where it.size > 0
 
 Options is cli.Cli { command as "COMMAND" }
-Restore is cli.Cli { ids as "--id ID" }
+Listing is cli.Cli { ids as "--id ID" }
+Restoring is cli.Cli { ids as "--id ID" }
 
 fn local_zone() -> Zone {
   zone.local(system.time_zone()) catch e { fail Refusal { reason: "{e}" } }
 }
 
-fn run_restore(paths: [Text], options: Restore, edit report: Report) {
+fn run_list(paths: [Text], options: Listing, edit report: Report) {
+  request = Request { paths, numbers: options.ids, reach: :tree }
+  opened = trash.open(edit report)
+  chosen = choosing.choose(opened, request, edit report)
+  listing.list(opened, chosen, options.contents, local_zone(), edit report)
+}
+
+fn run_restore(paths: [Text], options: Restoring, edit report: Report) {
   if paths.is_empty() and options.ids.is_empty() {
     fail cli.invalid("trash", "say what to restore, with a path or --id")
   }
 
-  contents = trash.open(edit report)
-  chosen = choosing.choose(contents, Request { paths, numbers: options.ids }, edit report)
-  restore.restore(contents, chosen, edit report)
+  request = Request {
+    paths,
+    numbers: options.ids,
+    reach: if options.tree { :tree } else { :newest },
+  }
+
+  opened = trash.open(edit report)
+  chosen = choosing.choose(opened, request, edit report)
+  restore.restore(opened, chosen, edit report)
 }
 
 fn run(command: Command, edit report: Report) {
+  // An unset shell variable would otherwise stand for the working folder.
+  if command is :list(given, _) | :restore(given, _) and given.has("") {
+    fail cli.invalid("trash", "a path can't be empty")
+  }
+
   match command {
     :put(paths) => put.put(paths, edit report)
-    :list => listing.list(trash.open(edit report), local_zone(), edit report)
+    :list(paths, options) => run_list(paths, options, edit report)
     :restore(paths, options) => run_restore(paths, options, edit report)
   }
 }

@@ -227,3 +227,46 @@ test "what a trashed link leads to isn't part of the trash" with scenarios {
     expect tree() == "outside/ outside/b=B"
   })
 }
+
+test "a listing can be narrowed to a path, and can look inside folders" with scenarios {
+  with_files([("d/e/a", "1"), ("dd", "")], () => {
+    _ = run_ok("put d/e/a dd")
+    write_file("d/e/a", "22")
+    _ = run_ok("put d")
+    expect run_ok("list d/e").lines()[1..] == [
+      " 1  2027-03-01 09:00:00  file, 1 byte     /here/d/e/a",
+      " 3  2027-03-01 09:00:00  folder, 1 entry  /here/d/e",
+    ]
+    expect run_ok("list --id 3 --contents").lines()[1..] == [
+      " 3  2027-03-01 09:00:00  folder, 1 entry  /here/d",
+      " 3  2027-03-01 09:00:00  folder, 1 entry  /here/d/e",
+      " 3  2027-03-01 09:00:00  file, 2 bytes    /here/d/e/a",
+    ]
+  })
+}
+
+test "--tree pieces a folder together from separate deletions" with scenarios {
+  with_files([("d/e/a", "A"), ("d/e/b", "B"), ("d/c", "C"), ("dd", "")], () => {
+    for path in ["d/e/a", "dd", "d/e", "d/c"] { _ = run_ok("put {path}") }
+    expect run_command("restore d")
+      == refused("d isn't in the trash, but --tree restores what was below it")
+    expect run_command("restore --tree ''").exit_code == 2
+    if each(true, false) { _ = run_ok("put d") } else { on_disk(() => io.remove("d")) }
+    _ = run_ok("restore --tree d")
+    expect tree() == "d/ d/c=C d/e/ d/e/a=A d/e/b=B"
+  })
+}
+
+test "of several deletions of one path, --tree restores the newest" with scenarios {
+  with_files([("a", "1")], () => {
+    _ = run_ok("put a")
+    write_file("a", "2")
+    _ = run_ok("put a")
+    expect run_command("restore --tree .") == CommandResult {
+      ..refused("/here/a (ID 1) stays in the trash: /here/a: it already exists"),
+      stdout: "restored /here/a\n",
+    }
+
+    expect tree() == "a=2" and tree("{can}/items") == "1=1"
+  })
+}

@@ -1,13 +1,14 @@
 // Works out which pieces of the trash a command line asks for.
 import ./folders
 import ./names { Name }
+import ./periods { Period }
 import ./pieces { Piece }
 import ./records { Number }
 import ./report { Report }
 import ./trash { Deletion, Trash }
 
 // With no numbers, a deletion may have any.
-pub data Request { paths: List<Text>, numbers: List<Number>, reach: Reach }
+pub data Request { paths: List<Text>, numbers: List<Number>, period: Period, reach: Reach }
 
 // What a path stands for. In either case, it may have been trashed by itself or inside a folder.
 pub type Reach =
@@ -15,14 +16,14 @@ pub type Reach =
   | tree    // every deletion of it, and of what was below it
 
 fn Request.admits(self, deletion: Deletion) -> Bool {
-  @numbers.is_empty() or @numbers.has(deletion.number)
+  (@numbers.is_empty() or @numbers.has(deletion.number)) and @period.has(deletion.record.removed_at)
 }
 
 // Returns the pieces in the order to restore them. With no paths, that's all that it admits.
 pub fn choose(trash: Trash, request: Request, edit report: Report) -> List<Piece> {
   candidates = Candidates(trash, request)
   for number in request.numbers {
-    if not candidates.all.any(at => trash.deletions[at].number == number) {
+    if not trash.deletions.any(deletion => deletion.number == number) {
       report.problems.push("nothing in the trash has the ID {number}")
     }
   }

@@ -4,8 +4,9 @@ import cli
 import io
 import system
 import zone { Zone }
-import ./choosing { Request }
+import ./choosing { Reach, Request }
 import ./listing
+import ./periods { Period }
 import ./put
 import ./records { Number }
 import ./report { Refusal, Report }
@@ -22,44 +23,73 @@ type Command =
 
 data Listing {
   ids: List<Number>,  // only the deletion with this ID
-  contents: Bool,     // also list what's inside each folder
+  since: Text?,  // only what was removed from this time on: 13:00, 'yesterday 9:30', 2027-01-05, 2h
+  until: Text?,  // only what was removed up to the end of this day, minute or second
+  contents: Bool,  // also list what's inside each folder
 }
 
 data Restoring {
   ids: List<Number>,  // only the deletion with this ID
-  tree: Bool,         // restore every deletion at or below the paths
+  since: Text?,  // all that was removed from this time on: 13:00, 'yesterday 9:30', 2027-01-05, 2h
+  until: Text?,  // all that was removed up to the end of this day, minute or second
+  tree: Bool,  // restore every deletion at or below the paths
 }
 
 type Paths = List<Text> where it.size > 0
 
 Options is cli.Cli { command as "COMMAND" }
-Listing is cli.Cli { ids as "--id ID" }
-Restoring is cli.Cli { ids as "--id ID" }
+
+Listing is cli.Cli {
+  ids as "--id ID", since as "--since TIME", until as "--until TIME"
+}
+
+Restoring is cli.Cli {
+  ids as "--id ID", since as "--since TIME", until as "--until TIME"
+}
 
 fn local_zone() -> Zone {
   zone.local(system.time_zone()) catch e { fail Refusal { reason: "{e}" } }
 }
 
+fn read_period(since: Text?, until: Text?) -> Period {
+  var period = Period {}
+  if since is some(text) { period.start = read_time(text).start }
+  if until is some(text) { period.end = read_time(text).end }
+  if period is Period { start: some(start), end: some(end) } and start >= end {
+    fail cli.invalid("trash", "--since is after --until")
+  }
+
+  period
+}
+
+fn read_time(text: Str) -> Period {
+  periods.parse(text, Clock.now(), local_zone())
+    else fail cli.invalid("trash", "{text} isn't a time such as 13:00, 2027-01-05 or 2h")
+}
+
 fn run_list(paths: [Text], options: Listing, edit report: Report) {
-  request = Request { paths, numbers: options.ids, reach: :tree }
+  period = read_period(options.since, options.until)
+  request = Request { paths, numbers: options.ids, period, reach: :tree }
   opened = trash.open(edit report)
   chosen = choosing.choose(opened, request, edit report)
   listing.list(opened, chosen, options.contents, local_zone(), edit report)
 }
 
 fn run_restore(paths: [Text], options: Restoring, edit report: Report) {
-  if paths.is_empty() and options.ids.is_empty() {
-    fail cli.invalid("trash", "say what to restore, with a path or --id")
+  period = read_period(options.since, options.until)
+  has_period = period != Period {}
+  if paths.is_empty() and options.ids.is_empty() and not has_period {
+    fail cli.invalid("trash", "say what to restore, with a path, --id, --since or --until")
   }
 
-  request = Request {
-    paths,
-    numbers: options.ids,
-    reach: if options.tree { :tree } else { :newest },
-  }
-
+  reach: Reach = if options.tree or has_period { :tree } else { :newest }
+  request = Request { paths, numbers: options.ids, period, reach }
   opened = trash.open(edit report)
   chosen = choosing.choose(opened, request, edit report)
+  if chosen.is_empty() and report.problems.is_empty() {
+    fail Refusal { reason: "nothing in the trash was removed in that period" }
+  }
+
   restore.restore(opened, chosen, edit report)
 }
 

@@ -1,7 +1,7 @@
 // These tests run the real main on a simulated machine.
 import file_details
 import io
-import server/scenarios { CommandResult, read_file, run_command, wait, write_file }
+import server/scenarios { CommandResult, move_clock, read_file, run_command, wait, write_file }
 import ./machine { can, on_disk, refused, run_ok, tree }
 
 fn with_files(files: [(Str, [u8])], scene: fn()) { machine.with_machine(main, files, scene) }
@@ -268,5 +268,33 @@ test "of several deletions of one path, --tree restores the newest" with scenari
     }
 
     expect tree() == "a=2" and tree("{can}/items") == "1=1"
+  })
+}
+
+test "all that was removed in an afternoon comes back, and nothing else" with scenarios {
+  with_files([("d/morning", ""), ("d/e/a", "A"), ("d/b", "B"), ("c", "C"), ("evening", "")], () => {
+    // That's at 09:00, 11:00, 13:00, 15:00, 17:00 and 19:00.
+    for path in ["d/morning", "d/e/a", "d/e", "c", "d", "evening"] {
+      _ = run_ok("put {path}")
+      move_clock(2h)
+    }
+
+    expect run_ok("list --since 11:00 --until 17:00").lines().size == 5
+    expect run_command("restore --until yesterday")
+      == refused("nothing in the trash was removed in that period")
+    expect run_command("restore --since 17:00 --until 11:00").exit_code == 2
+    expect run_command("restore --since noon").exit_code == 2
+    _ = run_ok("restore --since 11:00 --until 17:00 d")
+    expect tree() == "d/ d/b=B d/e/ d/e/a=A"
+    expect run_ok("restore --since 7h --until 3h") == "restored /here/c\n"
+  })
+}
+
+test "parents come first even if the clock was set back" with scenarios {
+  with_files([("d/a", "A")], () => {
+    _ = run_ok("put d/a")
+    move_clock(-1h)
+    _ = run_ok("put d")
+    expect run_ok("restore --since today") == "restored /here/d\nrestored /here/d/a\n"
   })
 }

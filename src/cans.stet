@@ -17,7 +17,8 @@ import ./report { Refusal }
 pub type Can {
   pub readonly top_path: List<Name>,
   pub readonly top: io.Folder,
-  pub readonly folder: io.Folder,
+  pub readonly identity: (Int, Int),  // the same for one can, by whichever path it was opened
+  folder: io.Folder,
   pub readonly items: io.Folder,
   records: io.Folder,
 }
@@ -38,8 +39,10 @@ pub fn open(top_path: [Name]) -> Can? {
     top = io.Folder.open_to_edit(folders.path_of(top_path))
     folder = open_own_folder(top)
     items = folder.subfolder("items")
-    some(Can { top_path, records: folder.subfolder("records"), top, folder, items })
-  } catch io.Error { reason: :missing, .. } {
+    details = file_details.metadata_of(folder)
+    identity = (details.device, details.inode)
+    some(Can { top_path, identity, records: folder.subfolder("records"), top, folder, items })
+  } catch io.Error { reason: :missing | :not_folder, .. } {
     none
   }
 }

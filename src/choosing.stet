@@ -7,8 +7,13 @@ import ./records { Number }
 import ./report { Report }
 import ./trash { Deletion, Trash }
 
+// A path as the user gave it, and the absolute paths that it may stand for.
+pub data Asked { given: Text, spellings: List<List<Name>> }
+
+pub fn Asked.new(given: Str) -> Asked { Asked { given, spellings: folders.spellings(given) } }
+
 // With no numbers, a deletion may have any.
-pub data Request { paths: List<Text>, numbers: List<Number>, period: Period, reach: Reach }
+pub data Request { paths: List<Asked>, numbers: List<Number>, period: Period, reach: Reach }
 
 // What a path stands for. In either case, it may have been trashed by itself or inside a folder.
 pub type Reach =
@@ -31,8 +36,7 @@ pub fn choose(trash: Trash, request: Request, edit report: Report) -> List<Piece
   if request.paths.is_empty() { return candidates.all.map(at => Piece { deletion: at }) }
 
   var chosen = List<Piece>()
-  for given in request.paths {
-    spellings = folders.spellings(given)
+  for Asked { given, spellings } in request.paths {
     versions = spellings.flat_map(path => candidates.versions_of(path))
     if request.reach is :newest and versions.min_by(piece => piece.deletion) is some(newest) {
       chosen.push(newest)

@@ -2,7 +2,7 @@
 import file_details
 import io
 import system
-import unix { Process }
+import unix { FileInfo, Process }
 import ./names { Name }
 import ./records { Parent }
 import ./report { Refusal }
@@ -61,11 +61,25 @@ fn resolve_what_exists(text: Str) -> List<Name> {
 
 // Someone who has trashed the folder that they're in is now inside a can, but still means the old
 // path, which their shell remembers.
-fn working_folder() -> List<Name> {
+pub fn working_folder() -> List<Name> {
   actual = some(resolve(".")) catch io.Error { reason: :missing, .. } { none }
   if actual is some(path) and not path.has(can_name()) { return path }
   if Env.get("PWD") is some(text) and text.starts_with("/") { return names.follow([], text) }
   actual else []
+}
+
+// An entry can only be moved within one of these. The device alone would miss a bind mount, and the
+// mount's number alone would miss a Btrfs subvolume.
+pub data Mount { device: Int, number: Int? }
+
+pub fn mount_of(folder: io.Folder) -> Mount {
+  number: Int? = match FileInfo.id_of(folder.handle) {
+    :ok(identity) => identity.mount
+    :unsupported => none
+    :failed(reason) => fail folder.error("", reason)
+  }
+
+  Mount { device: file_details.metadata_of(folder).device, number }
 }
 
 // Describes the folder at `path` below `start`. It fails if that's anything else, even a link to

@@ -6,7 +6,8 @@ import ./names { Name }
 import ./records { Number }
 import ./report { Refusal }
 
-data Index { last_number: Int = 0 }
+// `tops` has each folder, apart from the home folder, where a can has been made.
+data Index { last_number: Int = 0, tops: List<List<Name>> = [] }
 
 Index is Json { is_saved = true }
 
@@ -18,14 +19,21 @@ fn decode(saved: [u8]?, path: Path) -> Index {
   }
 }
 
-// Reserves `count` numbers in a row, and returns the first. A number isn't used again after its
-// item is restored, so an old listing never names the wrong item. They're all above
-// `highest_in_can`, in case the index was lost.
-pub fn reserve_numbers(home: [Name], count: Size, highest_in_can: Int) -> Number {
+pub fn tops(home: [Name]) -> List<List<Name>> {
+  path = index_path(home)
+  saved = io.read(path) catch io.Error { reason: :missing, .. } { return [] }
+  decode(saved, path).tops
+}
+
+// Notes that the can at `top` is in use, and reserves `count` numbers in a row, and returns the
+// first. A number isn't used again after its item is restored, so an old listing never names the
+// wrong item. They're all above `highest_in_can`, in case the index was lost.
+pub fn reserve_numbers(home: [Name], top: [Name], count: Size, highest_in_can: Int) -> Number {
   var before = 0
   path = index_path(home)
   io.update(path, saved => {
     var index = decode(saved, path)
+    if top != home { index.tops.push_unique(copy top) }
     before = max(index.last_number, highest_in_can)
     index.last_number = before.checked_add(count)
       else fail Refusal { reason: "no numbers are left" }

@@ -4,14 +4,14 @@ import cli
 import io
 import system
 import zone { Zone }
-import ./choosing { Reach, Request }
+import ./choosing { Asked, Reach, Request }
 import ./listing
 import ./periods { Period }
 import ./put
 import ./records { Number }
 import ./report { Refusal, Report }
 import ./restore
-import ./trash
+import ./trash { Trash }
 
 // Removes files and folders reversibly.
 data Options { command: Command }
@@ -67,10 +67,20 @@ fn read_time(text: Str) -> Period {
     else fail cli.invalid("trash", "{text} isn't a time such as 13:00, 2027-01-05 or 2h")
 }
 
+fn open_trash(request: Request, edit report: Report) -> Trash {
+  trash.open(request.paths.flat_map(path => path.spellings), edit report)
+}
+
 fn run_list(paths: [Text], options: Listing, edit report: Report) {
   period = read_period(options.since, options.until)
-  request = Request { paths, numbers: options.ids, period, reach: :tree }
-  opened = trash.open(edit report)
+  request = Request {
+    paths: paths.map(path => Asked(path)),
+    numbers: options.ids,
+    period,
+    reach: :tree,
+  }
+
+  opened = open_trash(request, edit report)
   chosen = choosing.choose(opened, request, edit report)
   listing.list(opened, chosen, options.contents, local_zone(), edit report)
 }
@@ -83,8 +93,8 @@ fn run_restore(paths: [Text], options: Restoring, edit report: Report) {
   }
 
   reach: Reach = if options.tree or has_period { :tree } else { :newest }
-  request = Request { paths, numbers: options.ids, period, reach }
-  opened = trash.open(edit report)
+  request = Request { paths: paths.map(path => Asked(path)), numbers: options.ids, period, reach }
+  opened = open_trash(request, edit report)
   chosen = choosing.choose(opened, request, edit report)
   if chosen.is_empty() and report.problems.is_empty() {
     fail Refusal { reason: "nothing in the trash was removed in that period" }

@@ -1,7 +1,9 @@
 // These tests run the real main on a simulated machine.
 import file_details
 import io
-import server/scenarios { CommandResult, move_clock, read_file, run_command, wait, write_file }
+import server/scenarios {
+  CommandResult, main_host, move_clock, read_file, run_command, wait, write_file,
+}
 import ./machine { can, on_disk, refused, run_ok, tree }
 
 fn with_files(files: [(Str, [u8])], scene: fn()) { machine.with_machine(main, files, scene) }
@@ -131,7 +133,7 @@ test "a restore never overwrites what has the old name" with scenarios {
 
     before = (tree(), tree(can))
     expect run_command("restore a")
-      == refused("/here/a (ID 1) stays in the trash: /here/a: it already exists")
+      == refused("/here/a (ID 1) stays in the trash: \"/here/a\": it already exists")
     expect (tree(), tree(can)) == before
   })
 }
@@ -263,7 +265,7 @@ test "of several deletions of one path, --tree restores the newest" with scenari
     write_file("a", "2")
     _ = run_ok("put a")
     expect run_command("restore --tree .") == CommandResult {
-      ..refused("/here/a (ID 1) stays in the trash: /here/a: it already exists"),
+      ..refused("/here/a (ID 1) stays in the trash: \"/here/a\": it already exists"),
       stdout: "restored /here/a\n",
     }
 
@@ -296,5 +298,42 @@ test "parents come first even if the clock was set back" with scenarios {
     move_clock(-1h)
     _ = run_ok("put d")
     expect run_ok("restore --since today") == "restored /here/d\nrestored /here/d/a\n"
+  })
+}
+
+test "an item goes to a can on its own file system" with scenarios {
+  with_files([("disk/d/a", "A"), ("/tmp/b", "B"), ("c", "C")], () => {
+    main_host().edit_disk(disk => disk.mount("disk"))
+    _ = run_ok("put disk/d/a /tmp/b c")
+    expect tree("disk/{can}/items") == "1=A"
+    expect tree("/tmp/{can}/items") == "2=B"
+    expect tree("{can}/items") == "3=C"
+    expect run_ok("list").lines().size == 4
+    _ = run_ok("restore --since today")
+    expect tree() == "c=C disk/ disk/d/ disk/d/a=A" and tree("/tmp") == "b=B"
+  })
+}
+
+test "a can is in the highest folder that the user may write, and moves with it" with scenarios {
+  with_files([("/tmp/mine/d/a", "A")], () => {
+    on_disk(() => file_details.chmod("/tmp", 0o555))
+    _ = run_ok("put /tmp/mine/d/a")
+    expect tree("/tmp/mine/{can}/items") == "1=A"
+    on_disk(() => {
+      file_details.chmod("/tmp", 0o755)
+      io.rename("/tmp/mine", "/tmp/moved")
+    })
+
+    expect run_ok("restore --tree /tmp/moved") == "restored /tmp/moved/d/a\n"
+  })
+}
+
+test "a damaged index isn't overwritten, and doesn't stop a restore" with scenarios {
+  with_files([("a", "A"), ("b", "B")], () => {
+    _ = run_ok("put a")
+    write_file("{can}/index.json", "torn")
+    expect run_command("put b").stderr.contains("index.json is damaged")
+    expect run_command("restore a").stdout == "restored /here/a\n"
+    expect tree() == "a=A b=B" and read_file("{can}/index.json") == "torn"
   })
 }

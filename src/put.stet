@@ -1,14 +1,16 @@
 // trash put: moves entries into the trash.
 import io
-import ./cans { Can }
+import ./cans
 import ./folders
 import ./index
 import ./names { Name }
 import ./records { Number, Record }
 import ./report { Refusal, Report }
+import ./tops
 
-// An entry that may be trashed, as the user spelled it, and the record that it will have.
-data Target { given: Text, record: Record }
+// An entry that may be trashed, as the user spelled it, with its can's top and the record that it
+// will have.
+data Target { given: Text, top: List<Name>, record: Record }
 
 pub fn put(operands: [Text], edit report: Report) {
   home = folders.home()
@@ -24,7 +26,13 @@ pub fn put(operands: [Text], edit report: Report) {
     })
   }
 
-  if not targets.is_empty() { put_in(cans.create(home), home, targets, edit report) }
+  if targets.is_empty() { return }
+  _ = cans.create(home)  // It holds the index.
+  for top, of_top in targets.group_by(target => target.top) {
+    put_in(top, home, of_top, edit report) catch e {
+      report.problems.push("can't use the trash in {names.absolute(top)}: {e}")
+    }
+  }
 }
 
 fn cant_trash(given: Str, reason: Str) -> Text { "can't trash {given}: {reason}" }
@@ -45,15 +53,16 @@ fn examine(given: Str, home: [Name]) -> Target {
   if path.has(folders.can_name()) { fail Refusal { reason: "it's part of the trash" } }
   if home.starts_with(path) { fail Refusal { reason: "it holds the trash" } }
 
-  below_top = folder.strip_prefix(home) else fail Refusal { reason: "it's outside the home folder" }
-  parents = folders.describe_way(io.Folder.open_to_read(folders.path_of(home)), below_top)
-  Target { given, record: Record { removed_at: Clock.now(), parents, name } }
+  top = tops.top_for(folder, home)
+  parents = folders.describe_way(io.Folder.open_to_read(folders.path_of(top)), folder[top.size..])
+  Target { given, top, record: Record { removed_at: Clock.now(), parents, name } }
 }
 
 // The targets share their syncs, so a long list takes little longer than one.
-fn put_in(can: Can, home: [Name], targets: [Target], edit report: Report) {
+fn put_in(top: [Name], home: [Name], targets: [Target], edit report: Report) {
+  can = cans.create(top)
   _lock = can.lock()
-  first = index.reserve_numbers(home, targets.size, can.highest_number())
+  first = index.reserve_numbers(home, top, targets.size, can.highest_number())
   var numbered = List<(Number, Record)>()
   for at, target in targets { numbered.push((first + at, target.record)) }
   can.save_records(numbered)

@@ -1,5 +1,4 @@
 // trash restore: moves items back out of the trash.
-import io
 import unix { Process }
 import ./cans { Can }
 import ./folders
@@ -25,14 +24,9 @@ type Restorer { trash: read Trash, can: read Can, entered: Set<Text> = Set() }
 
 fn Restorer.restore(edit self, piece: Piece, edit report: Report) {
   @bring_back(piece, edit report) catch e {
-    reason = match e {
-      io.Error(error) => error.unquoted()
-      Refusal(refusal) => refusal.reason
-    }
-
     shown = names.absolute(@trash.origin_of(piece))
     number = @trash.deletions[piece.deletion].number
-    report.problems.push("{shown} (ID {number}) stays in the trash: {reason}")
+    report.problems.push("{shown} (ID {number}) stays in the trash: {e}")
   }
 }
 

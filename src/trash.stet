@@ -6,6 +6,7 @@ import ./names { Name }
 import ./pieces { Piece }
 import ./records { Number, Record }
 import ./report { Report }
+import ./tops
 
 // An item in the trash. `can` is its can's position in `Trash.cans`, and `origin` is the absolute
 // path that it had.
@@ -18,10 +19,24 @@ pub type Trash {
   locks: List<io.Lock> = [],
 }
 
-// An item whose record can't be read is reported and left alone, and doesn't hide the others.
-pub fn open(edit report: Report) -> Trash {
+// Opens the cans in the index, and any above the working folder or the paths in `near`. A can that
+// can't be opened, or an item whose record can't be read, is reported and doesn't hide the others.
+pub fn open(near: [List<Name>], edit report: Report) -> Trash {
+  var found = List<Can>()
+  for top in tops.possible(folders.home(), near + [folders.working_folder()], edit report) {
+    can = cans.open(top) catch e {
+      report.problems.push("can't use the trash in {names.absolute(top)}: {e}")
+      continue
+    }
+
+    if take can is some(opened) { found.push(opened) }
+  }
+
+  // Every run locks each can once, and in the same order, so no two wait for each other.
+  found.sort_by(can => can.identity)
+  found.dedup_by(can => can.identity)
   var trash = Trash {}
-  if cans.open(folders.home()) is some(can) { trash.add(can, edit report) }
+  for can in take found { trash.add(can, edit report) }
   trash.deletions.sort_by(deletion => -deletion.number)
   trash
 }

@@ -1,0 +1,59 @@
+// Decides which can takes an item, and finds the cans again. A can's top is the folder that it's
+// in.
+import file_details
+import io
+import unix { FileInfo, Process }
+import ./folders { Mount }
+import ./index
+import ./names { Name }
+import ./report { Report }
+
+// Returns the top for the entries of `folder`. A move can't leave its mount, so that's the home
+// folder if it's above on the same mount, and otherwise the highest folder there that the user may
+// write. Whoever may remove an entry may write its folder, so there always is one.
+pub fn top_for(folder: [Name], home: [Name]) -> List<Name> {
+  mount = mount_at(folder)
+  var top = folder
+  for size in reverse 0..=folder.size {
+    above = folder[..size]
+    if (mount_at(above) catch io.Error { reason: :denied, .. } { break }) != mount { break }
+    if above == home { return copy home }
+    if FileInfo.check_access(folders.path_of(above), :write) is :done { top = above }
+  }
+
+  copy top
+}
+
+fn mount_at(path: [Name]) -> Mount {
+  folders.mount_of(io.Folder.open_to_read(folders.path_of(path)))
+}
+
+// Returns the folders that may have a can. Besides those in the index, they're the ones above the
+// paths in `near`, since a top may have been renamed, or its disk mounted somewhere else.
+pub fn possible(home: [Name], near: [List<Name>], edit report: Report) -> List<List<Name>> {
+  var tops = Set<List<Name>>()
+  tops.add(copy home)
+  tops.extend(index.tops(home) catch e {
+    report.problems.push("some cans may be missed: {e}")
+    []
+  })
+
+  var above = Set<List<Name>>()
+  for path in near {
+    for size in 0..=path.size { above.add(copy path[..size]) }
+  }
+
+  tops.extend(above.keys().filter(has_own_can))
+  tops.keys()
+}
+
+fn has_own_can(top: List<Name>) -> Bool {
+  found = file_details.metadata(folders.path_of(top + [folders.can_name()]), false) catch io.Error {
+    reason: :denied | :invalid,
+    ..,
+  } {
+    return false
+  }
+
+  found?.user == Process.user()
+}

@@ -4,7 +4,7 @@ import io
 import system
 import unix { FileInfo, Process }
 import ./names { Name }
-import ./records { Parent }
+import ./records { FolderId, Parent }
 import ./report { Refusal }
 
 // The user may trash anything, and a record says where it goes back, so data has to choose paths.
@@ -73,24 +73,74 @@ pub fn working_folder() -> List<Name> {
 pub data Mount { device: Int, number: Int? }
 
 pub fn mount_of(folder: io.Folder) -> Mount {
-  number: Int? = match FileInfo.id_of(folder.handle) {
-    :ok(identity) => identity.mount
+  Mount { device: file_details.metadata_of(folder).device, number: identity_of(folder)?.mount }
+}
+
+fn identity_of(folder: io.Folder) -> unix.FileIdentity? {
+  match FileInfo.id_of(folder.handle) {
+    :ok(identity) => identity
     :unsupported => none
     :failed(reason) => fail folder.error("", reason)
   }
+}
 
-  Mount { device: file_details.metadata_of(folder).device, number }
+// This is a port because the tests' disk keeps no times of birth.
+pub port Births {
+  // When a folder was made, in nanoseconds, or none if its disk doesn't say.
+  of(folder: io.Folder) -> Int? fails io.Error
+}
+
+data DiskBirths {}
+
+DiskBirths is Births {
+  fn of(self, folder: io.Folder) -> Int? { identity_of(folder)?.created }
+}
+
+default Births = DiskBirths {}
+
+// `name` is the one that the folder has outside the trash.
+fn id_of(folder: io.Folder, name: Name) -> FolderId {
+  inode = file_details.metadata_of(folder).inode
+  if Births.of(folder) is some(birth) and birth != 0 {
+    :born(inode, birth)
+  } else {
+    :named(inode, name)
+  }
+}
+
+// Identifies what's at `path` below `start`, if it's a folder on this mount.
+pub fn id_on(mount: Mount, start: io.Folder, path: [Name], name: Name) -> FolderId? {
+  // Looking first avoids opening another file system, which might be slow or mount itself.
+  stat = try start.stat(names.relative(path))
+  if stat.kind is not :folder or stat.device != mount.device { return none }
+  folder = start.subfolder(names.relative(path))
+  if mount_of(folder) == mount { id_of(folder, name) } else { none }
 }
 
 // Describes the folder at `path` below `start`. It fails if that's anything else, even a link to
 // one.
-pub fn describe(start: io.Folder, path: [Name]) -> Parent {
-  name = path.last() else panic("a folder below another has a name")
-  details = file_details.metadata_of(start.subfolder(names.relative(path)))
-  Parent { name, mode: details.mode, user: details.user, group: details.group }
+pub fn describe(start: io.Folder, path: [Name], name: Name) -> Parent {
+  folder = start.subfolder(names.relative(path))
+  details = file_details.metadata_of(folder)
+  Parent {
+    name,
+    id: id_of(folder, name),
+    mode: details.mode,
+    user: details.user,
+    group: details.group,
+  }
 }
 
 // Describes each folder on the way down `path`, which begins below `start`.
 pub fn describe_way(start: io.Folder, path: [Name]) -> List<Parent> {
-  List.filled_by(path.size, at => describe(start, path[..at + 1]))
+  List.filled_by(path.size, at => describe(start, path[..at + 1], path[at]))
+}
+
+// Lists a folder with each entry's kind, without looking any of them up.
+pub fn entries(start: io.Folder, path: [Name]) -> List<unix.Entry> {
+  if not path.is_empty() { return entries(start.subfolder(names.relative(path)), []) }
+  match FileInfo.read_folder(start.handle) {
+    :ok(found) => found
+    :failed(reason) => fail start.error("", reason)
+  }
 }

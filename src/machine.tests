@@ -3,9 +3,28 @@
 import file_details
 import io
 import system
+import unix { FileControl, FileInfo }
 import server/scenarios { CommandResult, main_host, run_command }
+import ./folders { Births }
 
 pub const can = ".tree-trash-0"
+
+// The simulated disk gives a new folder the inode of one that was removed, as ext4 does, but keeps
+// no times of birth. So this stamps each folder with a random one, the first time that it's asked.
+pub data StampedBirths {}
+
+pub StampedBirths is Births {
+  fn of(self, folder: io.Folder) -> Int? {
+    :ok(path) = FileInfo.real_path_of(folder.handle) else fail folder.error("", :other)
+    editable = io.Folder.open_to_edit(system.any_path(path))
+    if FileInfo.get_attribute(editable.handle, "user.birth") is :ok(stamp) { return stamp.to_int() }
+    birth = Random.below(1 << 60) + 1
+    :done = FileControl.set_attribute(editable.handle, "user.birth", "{birth}")
+      else fail folder.error("", :other)
+
+    birth
+  }
+}
 
 // Runs a scene on a machine that starts with these files.
 pub fn with_machine(main: concurrent fn() -> u8, files: [(Str, [u8])], scene: fn()) {

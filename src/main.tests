@@ -4,9 +4,16 @@ import io
 import server/scenarios {
   CommandResult, main_host, move_clock, read_file, run_command, wait, write_file,
 }
-import ./machine { can, on_disk, refused, run_ok, tree }
+import ./folders { Births }
+import ./machine { StampedBirths, can, on_disk, refused, run_ok, tree }
 
-fn with_files(files: [(Str, [u8])], scene: fn()) { machine.with_machine(main, files, scene) }
+fn main_with_births() -> u8 {
+  with Births = StampedBirths {} { main() }
+}
+
+fn with_files(files: [(Str, [u8])], scene: fn()) {
+  machine.with_machine(main_with_births, files, scene)
+}
 
 test "put moves files and folders into the can, and records where and when" with scenarios {
   with_files([("d/a", "A"), ("d/e/b", "B"), ("c", "C")], () => {
@@ -335,5 +342,77 @@ test "a damaged index isn't overwritten, and doesn't stop a restore" with scenar
     expect run_command("put b").stderr.contains("index.json is damaged")
     expect run_command("restore a").stdout == "restored /here/a\n"
     expect tree() == "a=A b=B" and read_file("{can}/index.json") == "torn"
+  })
+}
+
+test "an item follows its folder, wherever that has moved" with scenarios {
+  with_files([("d/e/a", "A"), ("far/away/b", "B")], () => {
+    _ = run_ok("put d/e/a")
+    (from, to, expected) =
+      each(("d/e", "d/f", "d/f/a"), ("d", "g", "g/e/a"), ("d/e", "far/away/h", "far/away/h/a"))
+
+    on_disk(() => {
+      io.Folder.open_to_edit(".").rename(from, to)
+      io.make_folders("d/e")  // This one only has the old name.
+    })
+
+    expect run_ok("restore d/e/a") == "restored /here/{expected}\n"
+  })
+}
+
+test "a parent that's gone is rebuilt inside a grandparent that was renamed" with scenarios {
+  with_files([("d/e/a", "A")], () => {
+    _ = run_ok("put d/e/a")
+    on_disk(() => {
+      io.remove("d/e")
+      io.make_folders("unrelated")  // This gets the inode that d/e had.
+      io.rename("d", "g")
+    })
+
+    _ = run_ok("restore d/e/a")
+    expect tree() == "g/ g/e/ g/e/a=A unrelated/"
+  })
+}
+
+test "a tree is pieced together when it was renamed between deletions" with scenarios {
+  with_files([("d/e/a", "A"), ("d/b", "B")], () => {
+    _ = run_ok("put d/e/a")
+    on_disk(() => io.rename("d/e", "d/f"))
+    _ = run_ok("put d/b")
+    on_disk(() => io.rename("d", "g"))
+    _ = run_ok("put g")
+    (request, expected) =
+      each(("--since today", "g/ g/b=B g/f/ g/f/a=A"), ("--id 1", "g/ g/f/ g/f/a=A"))
+
+    _ = run_ok("restore {request}")
+    expect tree() == expected
+  })
+}
+
+test "two trees that had the same path aren't mixed" with scenarios {
+  with_files([("d/a", "A")], () => {
+    _ = run_ok("put d/a d")
+    write_file("d/b", "B")
+    _ = run_ok("put d")
+    restored = run_command("restore --tree d")
+    expect restored.stderr.contains("(ID 1) stays in the trash: so does its folder (ID 2)")
+    expect tree() == "d/ d/b=B"
+
+    // By itself, the file can only mean the folder that's there.
+    expect run_ok("restore d/a") == "restored /here/d/a\n"
+  })
+}
+
+test "without times of birth, a folder isn't known by its inode alone" with scenarios {
+  machine.with_machine(main, [("d/e/a", "A"), ("f/b", "B")], () => {
+    _ = run_ok("put d/e/a f/b")
+    on_disk(() => {
+      io.remove("f")
+      io.make_folders("unrelated")
+      io.rename("d", "g")
+    })
+
+    _ = run_ok("restore d/e/a f/b")
+    expect tree() == "f/ f/b=B g/ g/e/ g/e/a=A unrelated/"
   })
 }

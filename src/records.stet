@@ -5,8 +5,13 @@ import ./names { Name }
 // Tells deletions apart. Numbers rise in the order of deletion, whatever the clock does.
 pub type Number = Int where it >= 1
 
-// A folder that was above an item, with all that it takes to rebuild it.
-pub data Parent { name: Name, mode: Mode, user: OwnerId, group: OwnerId }
+// Recognizes a folder within its file system. An inode's number isn't enough, since the next new
+// folder often gets that of one that was just removed. So it goes with the time of birth, or where
+// the disk doesn't keep that, with the folder's name.
+pub type FolderId = born(inode: Int, nanoseconds: Int) | named(inode: Int, name: Name)
+
+// A folder that was above an item, with all that it takes to find it again or to rebuild it.
+pub data Parent { name: Name, id: FolderId, mode: Mode, user: OwnerId, group: OwnerId }
 
 pub type Mode = Int where 0 <= it <= 0o7777
 pub type OwnerId = Int where 0 <= it < 0xffff_ffff

@@ -1,5 +1,6 @@
 // trash restore: moves items back out of the trash.
 import unix { Process }
+import ./atlas { Atlas, Spot }
 import ./cans { Can }
 import ./folders
 import ./names { Name }
@@ -12,52 +13,91 @@ import ./trash { Trash }
 pub fn restore(trash: Trash, chosen: [Piece], edit report: Report) {
   for can_at, of_can in chosen.group_by(piece => trash.deletions[piece.deletion].can) {
     can = trash.cans[can_at]
-    var restorer = Restorer { trash, can }
+    var restorer = Restorer { trash, can, can_at, atlas: Atlas(can, trash.item_names(can_at)) }
     for piece in of_can { restorer.restore(piece, edit report) }
     can.finish_moves_out(restorer.entered.keys())
   }
 }
 
-// One restore's work in one can. Its paths are from the can's top. `entered` has the folders that
-// have yet to be synced.
-type Restorer { trash: read Trash, can: read Can, entered: Set<Text> = Set() }
+// One restore's work in one can. `entered` has the folders that have yet to be synced, as paths
+// from the top, and `stayed` has the pieces that couldn't be restored.
+type Restorer {
+  trash: read Trash,
+  can: read Can,
+  can_at: Size,
+  atlas: Atlas,
+  entered: Set<Text> = Set(),
+  stayed: Set<Piece> = Set(),
+}
 
 fn Restorer.restore(edit self, piece: Piece, edit report: Report) {
   @bring_back(piece, edit report) catch e {
+    @stayed.add(piece)
     shown = names.absolute(@trash.origin_of(piece))
-    number = @trash.deletions[piece.deletion].number
-    report.problems.push("{shown} (ID {number}) stays in the trash: {e}")
+    report.problems.push("{shown} (ID {@trash.number_of(piece)}) stays in the trash: {e}")
   }
 }
 
 fn Restorer.bring_back(edit self, piece: Piece, edit report: Report) {
-  record = @trash.record_of(piece)
-  var folder = List<Name>()
-  for parent in record.parents { folder = @enter(folder, parent, edit report) }
-
-  path = folder + [record.name]
+  folder = @reach_parent(piece, edit report)
+  name = @trash.name_of(piece)
+  folder_path = @atlas.path(folder)
+  path = folder_path + [name]
   @can.take_out(names.relative(@trash.path_in_can(piece)), @can.top, names.relative(path))
-  @entered.add(names.relative(folder))
+  @atlas.look(folder, name)
+  @entered.add(names.relative(folder_path))
   report.lines.push("restored {@shown(path)}")
 }
 
-// Returns the path of the folder that has this parent's name in `above`, and rebuilds it if the
-// name is free.
-fn Restorer.enter(edit self, above: [Name], parent: Parent, edit report: Report) -> List<Name> {
-  path = above + [parent.name]
+// Returns the folder that the piece belongs in. It climbs the piece's old parents until it finds
+// one that's still outside the trash, wherever that is now, and then rebuilds the rest on the way
+// down.
+fn Restorer.reach_parent(edit self, piece: Piece, edit report: Report) -> Spot {
+  var way = @trash.parents_of(piece), depth = way.size, newest = piece.deletion
+  loop {
+    match @atlas.find(way[..depth]) {
+      :live(start) => {
+        var here = start
+        for parent in way[depth..] { here = @enter(here, parent, edit report) }
+        return here
+      }
+      :trashed(path)
+          if @trash.piece_at(@can_at, path) is some(holder) and holder.deletion < newest => {
+        // A later deletion knows more about where this parent was, and by what name.
+        @refuse_if_stayed(holder)
+        later_way = @trash.way_through(holder)
+        (way, depth, newest) = (later_way + way[depth..], later_way.size - 1, holder.deletion)
+      }
+      :trashed(_) | :gone => depth -= 1
+    }
+  }
+}
+
+// If a folder couldn't come back, its name is probably another tree's now, which its old entries
+// mustn't be mixed into.
+fn Restorer.refuse_if_stayed(self, folder: Piece) {
+  for size in 0..=folder.inner.size {
+    if @stayed.has(Piece { ..folder, inner: copy folder.inner[..size] }) {
+      fail Refusal { reason: "so does its folder (ID {@trash.number_of(folder)})" }
+    }
+  }
+}
+
+// Returns the folder that has this parent's name in `above`, and rebuilds it if the name is free.
+fn Restorer.enter(edit self, above: Spot, parent: Parent, edit report: Report) -> Spot {
+  path = @atlas.path(above) + [parent.name]
   if not @can.top.exists(names.relative(path)) {
     @can.rebuild(parent, names.relative(path))
     report.lines.push("rebuilt {@shown(path)}")
-    return path
   }
 
   // In a place such as /tmp, anyone could have taken the name, to be handed the item.
-  found = folders.describe(@can.top, path)
+  found = folders.describe(@can.top, path, parent.name)
   if found.user != parent.user and found.user != Process.user() {
     fail Refusal { reason: "{@shown(path)} belongs to another user now" }
   }
 
-  path
+  @atlas.note(found.id, above, parent.name)
 }
 
 fn Restorer.shown(self, path: [Name]) -> Text { names.absolute(@can.top_path + path) }

@@ -4,7 +4,7 @@ import ./cans { Can }
 import ./folders
 import ./names { Name }
 import ./pieces { Piece }
-import ./records { Number, Record }
+import ./records { Number, Parent, Record }
 import ./report { Report }
 import ./tops
 
@@ -12,10 +12,14 @@ import ./tops
 // path that it had.
 pub data Deletion { number: Number, record: Record, can: Size, origin: List<Name> }
 
-// `deletions` has the newest first.
+// The item's name in its can's items/.
+fn Deletion.entry(self) -> Name { "{@number}" }
+
+// `deletions` has the newest first, and `positions` finds one there by its can and its entry.
 pub type Trash {
   pub readonly cans: List<Can> = [],
   pub readonly deletions: List<Deletion> = [],
+  positions: Map<(Size, Name), Size> = Map(),
   locks: List<io.Lock> = [],
 }
 
@@ -38,6 +42,7 @@ pub fn open(near: [List<Name>], edit report: Report) -> Trash {
   var trash = Trash {}
   for can in take found { trash.add(can, edit report) }
   trash.deletions.sort_by(deletion => -deletion.number)
+  for at, deletion in trash.deletions { trash.positions[(deletion.can, deletion.entry())] = at }
   trash
 }
 
@@ -58,6 +63,8 @@ fn Trash.add(edit self, take can: Can, edit report: Report) {
 
 pub fn Trash.can_of(self, piece: Piece) -> read Can { @cans[@deletions[piece.deletion].can] }
 
+pub fn Trash.number_of(self, piece: Piece) -> Number { @deletions[piece.deletion].number }
+
 // The absolute path that the piece had when it was removed.
 pub fn Trash.origin_of(self, piece: Piece) -> List<Name> {
   @deletions[piece.deletion].origin + piece.inner
@@ -65,8 +72,7 @@ pub fn Trash.origin_of(self, piece: Piece) -> List<Name> {
 
 // Where the piece is now, in its can's items/.
 pub fn Trash.path_in_can(self, piece: Piece) -> List<Name> {
-  var path: List<Name> = ["{@deletions[piece.deletion].number}"]
-  path + piece.inner
+  [@deletions[piece.deletion].entry()] + piece.inner
 }
 
 // What a trashed link leads to isn't in the trash.
@@ -77,12 +83,29 @@ pub fn Trash.has(self, piece: Piece) -> Bool {
   }
 }
 
-// The piece's record, as it would be if the piece had been trashed by itself.
-pub fn Trash.record_of(self, piece: Piece) -> Record {
-  record = @deletions[piece.deletion].record
-  name = piece.inner.last() else return record
-  path = @path_in_can(piece)
-  var within = folders.describe_way(@can_of(piece).items, path[..path.size - 1])
-  within[0].name = record.name
-  Record { removed_at: record.removed_at, parents: record.parents + within, name }
+// The name that the piece had.
+pub fn Trash.name_of(self, piece: Piece) -> Name {
+  piece.inner.last() else @deletions[piece.deletion].record.name
+}
+
+// The folders that were above the piece when it was removed, from its can's top down.
+pub fn Trash.parents_of(self, piece: Piece) -> List<Parent> {
+  if piece.inner.is_empty() { return @deletions[piece.deletion].record.parents }
+  @way_through(Piece { ..piece, inner: piece.inner[..piece.inner.size - 1] })
+}
+
+// The parents of a piece that's a folder, and then that folder.
+pub fn Trash.way_through(self, piece: Piece) -> List<Parent> {
+  itself = folders.describe(@can_of(piece).items, @path_in_can(piece), @name_of(piece))
+  @parents_of(piece) + [itself]
+}
+
+// The reverse of `path_in_can`. It's none if the item's record couldn't be read.
+pub fn Trash.piece_at(self, can: Size, path: [Name]) -> Piece? {
+  Piece { deletion: try @positions.get((can, try path.first())), inner: path[1..] }
+}
+
+// Gives the name that each entry of a can's items/ had.
+pub fn Trash.item_names(self, can: Size) -> Map<Name, Name> {
+  Map.of(@deletions.filter(each => each.can == can), each => (each.entry(), each.record.name))
 }

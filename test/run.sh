@@ -26,3 +26,14 @@ echo odd > "./$odd"
 test "$("$PROGRAM" list | wc -l)" = 2
 "$PROGRAM" restore -- "$odd"
 test "$(cat "./$odd")" = odd
+
+# The real disk's times of birth tell a renamed folder from a new one that reuses an inode.
+mkdir renamed removed
+touch renamed/a removed/b
+"$PROGRAM" put renamed/a removed/b
+rmdir removed
+mkdir unrelated
+mv renamed folder/moved
+"$PROGRAM" restore renamed/a removed/b
+test -f removed/b
+test "$(stat -c %W .)" = 0 || test -f folder/moved/a

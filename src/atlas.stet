@@ -1,0 +1,109 @@
+// Finds where a folder is now, by its identity. Linux lets an ordinary user do that only by
+// looking, so the atlas looks where the folder is likeliest to be, and only then searches all of
+// the can's top. It remembers what it has seen, so one restore reads no folder twice.
+import ./cans { Can }
+import ./folders { Mount }
+import ./names { Name }
+import ./records { FolderId, Parent }
+
+// A folder that the atlas has seen. `items` is the can's items/.
+pub type Spot = top | items | folder(FolderId)
+
+// `trashed` has a path in the can's items/.
+pub type Whereabouts = live(Spot) | trashed(List<Name>) | gone
+
+// A place names only the folder above, so when a folder moves, all that's below it follows.
+data Place { above: Spot, name: Name }
+
+// `item_names` gives the name that each entry of items/ had before it was trashed.
+pub type Atlas {
+  can: read Can,
+  mount: Mount,
+  item_names: Map<Name, Name>,
+  places: Map<FolderId, Place> = Map(),
+  listed: Set<Spot> = Set(),
+  waiting: Deque<Spot>,
+}
+
+pub fn Atlas.new(can: Can, take item_names: Map<Name, Name>) -> Atlas {
+  var waiting = Deque<Spot>()
+  waiting.push_back(:top)
+  waiting.push_back(:items)
+  Atlas { can, mount: folders.mount_of(can.top), item_names, waiting }
+}
+
+// Returns whether a spot is in the trash, and its path, which is from items/ if so, and otherwise
+// from the top.
+fn Atlas.trace(self, spot: Spot) -> (Bool, List<Name>) {
+  var here = spot, path = List<Name>()
+  while here is :folder(id) {
+    place = @places.get(id) else panic("the atlas only gives out spots that it has seen")
+    path.push(place.name)
+    here = place.above
+  }
+
+  (here is :items, path.reversed())
+}
+
+// The path from the top of a spot that isn't in the trash.
+pub fn Atlas.path(self, spot: Spot) -> List<Name> { @trace(spot).1 }
+
+// Finds the last folder of `way`, which has the folders that once led to it from the top.
+pub fn Atlas.find(edit self, way: [Parent]) -> Whereabouts {
+  wanted = way.last() else return :live(:top)
+  @retrace(way)
+  while not @places.has(wanted.id) { @list(@waiting.pop_front() else return :gone) }
+
+  spot: Spot = :folder(wanted.id)
+  (is_trashed, path) = @trace(spot)
+  if is_trashed { :trashed(path) } else { :live(spot) }
+}
+
+// Goes down the old way. That finds each folder that has stayed, been renamed or been trashed.
+fn Atlas.retrace(edit self, way: [Parent]) {
+  var above: Spot = :top
+  for parent in way {
+    if not @places.has(parent.id) { @look(above, parent.name) }
+    if not @places.has(parent.id) { @list(above) }
+    if not @places.has(parent.id) { @list(:items) }
+    if not @places.has(parent.id) { return }
+    above = :folder(parent.id)
+  }
+}
+
+// Looks at each folder in a spot.
+fn Atlas.list(edit self, spot: Spot) {
+  if @listed.has(spot) { return }
+  @listed.add(spot)
+
+  // A search crosses folders that have nothing to do with the item, so it passes over any that it
+  // can't read. At worst, a parent that it misses is rebuilt.
+  (is_trashed, path) = @trace(spot)
+  start = if is_trashed { @can.items } else { @can.top }
+  entries = folders.entries(start, path) catch _ { return }
+  for entry in entries {
+    if entry.kind is :folder | :unknown and Name.of(entry.text()) is some(name) {
+      @look(spot, name)
+    }
+  }
+}
+
+// Notes the folder that has this name, if there is one. Call it for whatever has left the trash.
+pub fn Atlas.look(edit self, above: Spot, name: Name) {
+  if name == folders.can_name() { return }
+  (is_trashed, path) = @trace(above)
+  start = if is_trashed { @can.items } else { @can.top }
+  own_name = if above is :items { @item_names.get(name) else return } else { name }
+  id = folders.id_on(@mount, start, path + [name], own_name) catch _ { return }
+  if id is some(found) { _ = @note(found, above, name) }
+}
+
+// Notes where a folder is. A known one only moves out of the trash, so the places never form a
+// loop.
+pub fn Atlas.note(edit self, id: FolderId, above: Spot, name: Name) -> Spot {
+  spot: Spot = :folder(id)
+  is_new = not @places.has(id)
+  if is_new { @waiting.push_back(spot) }
+  if is_new or (@trace(spot).0 and not @trace(above).0) { @places[id] = Place { above, name } }
+  spot
+}

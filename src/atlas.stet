@@ -3,6 +3,7 @@
 // the can's top. It remembers what it has seen, so one restore reads no folder twice.
 import ./cans { Can }
 import ./folders { Mount }
+import ./lineages { Lineages }
 import ./names { Name }
 import ./records { FolderId, Parent }
 
@@ -19,6 +20,7 @@ data Place { above: Spot, name: Name }
 pub type Atlas {
   can: read Can,
   mount: Mount,
+  pub lineages: Lineages,
   item_names: Map<Name, Name>,
   places: Map<FolderId, Place> = Map(),
   listed: Set<Spot> = Set(),
@@ -29,7 +31,7 @@ pub fn Atlas.new(can: Can, take item_names: Map<Name, Name>) -> Atlas {
   var waiting = Deque<Spot>()
   waiting.push_back(:top)
   waiting.push_back(:items)
-  Atlas { can, mount: folders.mount_of(can.top), item_names, waiting }
+  Atlas { can, mount: folders.mount_of(can.top), lineages: can.lineages(), item_names, waiting }
 }
 
 // Returns whether a spot is in the trash, and its path, which is from items/ if so, and otherwise
@@ -48,26 +50,43 @@ fn Atlas.trace(self, spot: Spot) -> (Bool, List<Name>) {
 // The path from the top of a spot that isn't in the trash.
 pub fn Atlas.path(self, spot: Spot) -> List<Name> { @trace(spot).1 }
 
-// Finds the last folder of `way`, which has the folders that once led to it from the top.
+// Finds the last folder of `way`, which has the folders that once led to it from the top. Any of
+// its lineage will do, and one that's outside the trash is preferred.
 pub fn Atlas.find(edit self, way: [Parent]) -> Whereabouts {
   wanted = way.last() else return :live(:top)
+  kin = @lineages.kin(wanted.id)
   @retrace(way)
-  while not @places.has(wanted.id) { @list(@waiting.pop_front() else return :gone) }
+  while not @has_settled(kin) { @list(@waiting.pop_front() else break) }
 
-  spot: Spot = :folder(wanted.id)
-  (is_trashed, path) = @trace(spot)
-  if is_trashed { :trashed(path) } else { :live(spot) }
+  spots = @seen(kin)
+  if spots.first_where(spot => not @trace(spot).0) is some(live) { return :live(live) }
+  if spots.first() is some(trashed) { :trashed(@trace(trashed).1) } else { :gone }
+}
+
+fn Atlas.seen(self, kin: [FolderId]) -> List<Spot> {
+  kin.filter(id => @places.has(id)).map(id => Spot.folder(id))
+}
+
+// Whether there's no use in looking any further for a lineage.
+fn Atlas.has_settled(self, kin: [FolderId]) -> Bool {
+  spots = @seen(kin)
+  spots.size == kin.size or spots.any(spot => not @trace(spot).0)
 }
 
 // Goes down the old way. That finds each folder that has stayed, been renamed or been trashed.
 fn Atlas.retrace(edit self, way: [Parent]) {
-  var above: Spot = :top
+  var above: List<Spot> = [:top]
   for parent in way {
-    if not @places.has(parent.id) { @look(above, parent.name) }
-    if not @places.has(parent.id) { @list(above) }
-    if not @places.has(parent.id) { @list(:items) }
-    if not @places.has(parent.id) { return }
-    above = :folder(parent.id)
+    kin = @lineages.kin(parent.id)
+    for spot in above {
+      if @seen(kin).size < kin.size { @look(spot, parent.name) }
+    }
+
+    for spot in above + [:items] {
+      if @seen(kin).size < kin.size { @list(spot) }
+    }
+
+    above = @seen(kin)
   }
 }
 

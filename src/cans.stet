@@ -10,6 +10,7 @@ import io
 import json
 import unix { Process }
 import ./folders
+import ./lineages { Lineages, StandIn }
 import ./names { Name }
 import ./records { Number, OwnerId, Parent, Record }
 import ./report { Refusal }
@@ -107,12 +108,19 @@ pub fn Can.take_out(self, from: Str, into: io.Folder, to: Str) {
   @items.rename_new(from, to, durable: false, into: into)
 }
 
+// This file has a line for each folder that has been rebuilt since the can was last empty.
+const stand_ins = "stand-ins"
+
+pub fn Can.lineages(self) -> Lineages {
+  Lineages(@folder.read(stand_ins) catch io.Error { reason: :missing, .. } { [] })
+}
+
 // A folder is rebuilt under this name in the can, and then moved. So it never has its real name
-// with the wrong permissions, even after a kill.
+// with the wrong permissions or without its line in stand-ins, even after a kill.
 const draft = "new-folder"
 
 // Makes an empty folder like `parent` at `path`, from the top. It's durable when this returns.
-pub fn Can.rebuild(self, parent: Parent, path: Str) {
+pub fn Can.rebuild(self, parent: Parent, path: Str) -> StandIn {
   _ = @folder.remove_folder_if_empty(draft, durable: false)
   @folder.make_folders(draft, mode: 0o700, durable: false)
 
@@ -123,7 +131,11 @@ pub fn Can.rebuild(self, parent: Parent, path: Str) {
   }
 
   file_details.set_metadata(@folder, draft, mode: mode)
+  rebuilt = folders.describe(@folder, [draft], parent.name)
+  stand_in = StandIn { rebuilt: rebuilt.id, replaces: parent.id }
+  @folder.append_lines(stand_ins, "{json.encode(stand_in)}\n")
   @folder.rename_new(draft, path, into: @top)
+  stand_in
 }
 
 // Returns false if this user may not give a folder to that user or group.
@@ -140,6 +152,14 @@ fn Can.give_draft(self, user: OwnerId?, group: OwnerId) -> Bool {
   true
 }
 
+// Removes the folder at `path` in items/, if all its entries have moved to `merged_into`, a path
+// from the top. Returns whether they had.
+pub fn Can.drop_if_emptied(self, path: Str, merged_into: Str) -> Bool {
+  @top.sync(merged_into)
+  @items.sync(path)
+  @items.remove_folder_if_empty(path, durable: false)
+}
+
 // Makes the moves so far durable. `entered` has the folders that changed, as paths from the top.
 pub fn Can.finish_moves_out(self, entered: [Text]) {
   @top.sync_all(entered)
@@ -153,4 +173,6 @@ fn Can.remove_unused_records(self) {
   for name in @records.list_names() {
     if not in_use.has(name) { @records.remove(name, durable: false) }
   }
+
+  if in_use.is_empty() { @folder.remove(stand_ins, durable: false) }
 }

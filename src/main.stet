@@ -33,6 +33,7 @@ data Restoring {
   since: Text?,  // all that was removed from this time on: 13:00, 'yesterday 9:30', 2027-01-05, 2h
   until: Text?,  // all that was removed up to the end of this day, minute or second
   tree: Bool,  // restore every deletion at or below the paths
+  merge: Bool,  // if another folder has a folder's name, add the entries that it lacks
 }
 
 type Paths = List<Text> where it.size > 0
@@ -100,7 +101,7 @@ fn run_restore(paths: [Text], options: Restoring, edit report: Report) {
     fail Refusal { reason: "nothing in the trash was removed in that period" }
   }
 
-  restore.restore(opened, chosen, edit report)
+  restore.restore(opened, chosen, options.merge, edit report)
 }
 
 fn run(command: Command, edit report: Report) {

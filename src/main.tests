@@ -139,8 +139,9 @@ test "a restore never overwrites what has the old name" with scenarios {
     })
 
     before = (tree(), tree(can))
-    expect run_command("restore a")
-      == refused("/here/a (ID 1) stays in the trash: \"/here/a\": it already exists")
+    restored = run_command("restore a")
+    expect restored.exit_code == 1 and restored.stdout == ""
+    expect restored.stderr.starts_with("trash: /here/a (ID 1) stays in the trash: /here/a ")
     expect (tree(), tree(can)) == before
   })
 }
@@ -272,7 +273,7 @@ test "of several deletions of one path, --tree restores the newest" with scenari
     write_file("a", "2")
     _ = run_ok("put a")
     expect run_command("restore --tree .") == CommandResult {
-      ..refused("/here/a (ID 1) stays in the trash: \"/here/a\": it already exists"),
+      ..refused("/here/a (ID 1) stays in the trash: /here/a exists"),
       stdout: "restored /here/a\n",
     }
 
@@ -414,5 +415,44 @@ test "without times of birth, a folder isn't known by its inode alone" with scen
 
     _ = run_ok("restore d/e/a f/b")
     expect tree() == "f/ f/b=B g/ g/e/ g/e/a=A unrelated/"
+  })
+}
+
+test "the rest of a folder joins the folder that was rebuilt for its parts" with scenarios {
+  with_files([("d/e/a", "A"), ("d/e/b", "B"), ("d/c", "C"), ("d/old", "O")], () => {
+    _ = run_ok("put d/old d")
+    _ = run_ok("restore d/e/a")
+    name = each("d", "renamed")
+    if name != "d" { on_disk(() => io.rename("d", "renamed")) }
+    _ = run_ok("restore d")
+    _ = run_ok("restore d/old")
+    expect tree(name) == "c=C e/ e/a=A e/b=B old=O"
+    expect tree(can).ends_with("items/ records/")
+  })
+}
+
+test "a folder and its stand-in are one tree, even when both were trashed" with scenarios {
+  with_files([("d/a", "A"), ("d/b", "B")], () => {
+    for command in ["put d", "restore d/a", "put d", "restore --tree d"] { _ = run_ok(command) }
+    expect tree() == "d/ d/a=A d/b=B"
+    expect run_ok("list") == ""
+  })
+}
+
+test "another folder is only filled with --merge, which overwrites nothing" with scenarios {
+  with_files([("d/e/a", "old"), ("d/e/b", "B"), ("d/c/x", "X")], () => {
+    _ = run_ok("put d")
+    write_file("d/e/a", "new")
+    write_file("d/c", "file")
+    expect run_command("restore d").stderr.contains("/here/d is another folder")
+    expect run_command("restore d --merge") == CommandResult {
+      exit_code: 1,
+      stdout: "restored /here/d/e/b\n",
+      stderr: "trash: /here/d/c (ID 1) stays in the trash: /here/d/c exists\n"
+        + "trash: /here/d/e/a (ID 1) stays in the trash: /here/d/e/a exists\n",
+    }
+
+    expect tree() == "d/ d/c=file d/e/ d/e/a=new d/e/b=B"
+    expect tree("{can}/items") == "1/ 1/c/ 1/c/x=X 1/e/ 1/e/a=old"
   })
 }

@@ -1,4 +1,5 @@
 // trash restore: moves items back out of the trash.
+import io
 import unix { Process }
 import ./atlas { Atlas, Spot }
 import ./cans { Can }
@@ -9,12 +10,21 @@ import ./records { Parent }
 import ./report { Refusal, Report }
 import ./trash { Trash }
 
-// Restores the pieces in the order given. One that can't be restored stays in the trash.
-pub fn restore(trash: Trash, chosen: [Piece], edit report: Report) {
+// Restores the pieces in the order given. One that can't be restored stays in the trash. With
+// `merges`, a folder may be merged into any folder that has its name, and not only into its
+// stand-in.
+pub fn restore(trash: Trash, chosen: [Piece], merges: Bool, edit report: Report) {
   for can_at, of_can in chosen.group_by(piece => trash.deletions[piece.deletion].can) {
     can = trash.cans[can_at]
-    var restorer = Restorer { trash, can, can_at, atlas: Atlas(can, trash.item_names(can_at)) }
-    for piece in of_can { restorer.restore(piece, edit report) }
+    var restorer = Restorer {
+      trash,
+      can,
+      can_at,
+      merges,
+      atlas: Atlas(can, trash.item_names(can_at)),
+    }
+
+    for piece in of_can { restorer.restore(piece, none, edit report) }
     can.finish_moves_out(restorer.entered.keys())
   }
 }
@@ -25,28 +35,80 @@ type Restorer {
   trash: read Trash,
   can: read Can,
   can_at: Size,
+  merges: Bool,
   atlas: Atlas,
   entered: Set<Text> = Set(),
   stayed: Set<Piece> = Set(),
 }
 
-fn Restorer.restore(edit self, piece: Piece, edit report: Report) {
-  @bring_back(piece, edit report) catch e {
+// `into` is the folder for the piece, if that's known already.
+fn Restorer.restore(edit self, piece: Piece, into: Spot?, edit report: Report) {
+  @bring_back(piece, into, edit report) catch e {
     @stayed.add(piece)
     shown = names.absolute(@trash.origin_of(piece))
     report.problems.push("{shown} (ID {@trash.number_of(piece)}) stays in the trash: {e}")
   }
 }
 
-fn Restorer.bring_back(edit self, piece: Piece, edit report: Report) {
-  folder = @reach_parent(piece, edit report)
+fn Restorer.bring_back(edit self, piece: Piece, into: Spot?, edit report: Report) {
+  if @stand_in_for(piece) is some(stand_in) { return @merge(piece, stand_in, edit report) }
+
+  folder = into else @reach_parent(piece, edit report)
   name = @trash.name_of(piece)
-  folder_path = @atlas.path(folder)
-  path = folder_path + [name]
-  @can.take_out(names.relative(@trash.path_in_can(piece)), @can.top, names.relative(path))
+  path = @atlas.path(folder) + [name]
+  @can.take_out(
+    @source(piece),
+    @can.top,
+    names.relative(path),
+  ) catch io.Error { reason: :exists, .. } {
+    return @meet_occupant(piece, folder, path, edit report)
+  }
+
   @atlas.look(folder, name)
-  @entered.add(names.relative(folder_path))
+  @entered.add(names.relative(@atlas.path(folder)))
   report.lines.push("restored {@shown(path)}")
+}
+
+// Finds the folder that was rebuilt in place of this piece, if there is one outside the trash.
+fn Restorer.stand_in_for(edit self, piece: Piece) -> Spot? {
+  if not @is_folder(piece) { return none }
+
+  // A folder that its owner can't read may still be moved.
+  way = @trash.way_through(piece) catch io.Error { reason: :denied, .. } { return none }
+  if @atlas.lineages.kin(way[way.size - 1].id).size == 1 { return none }
+  if @atlas.find(way) is :live(spot) { spot } else { none }
+}
+
+// The piece's name is taken, by what's at `path`.
+fn Restorer.meet_occupant(
+  edit self,
+  piece: Piece,
+  folder: Spot,
+  path: [Name],
+  edit report: Report,
+) {
+  if not @is_folder(piece) or @can.top.stat(names.relative(path))?.kind != :folder {
+    fail Refusal { reason: "{@shown(path)} exists" }
+  }
+
+  if not @merges {
+    fail Refusal { reason: "{@shown(path)} is another folder, which --merge fills" }
+  }
+
+  way = @trash.way_through(piece)
+  @merge(piece, @enter(folder, way[way.size - 1], edit report), edit report)
+}
+
+// Restores a trashed folder's entries one by one, into a folder that's already there.
+fn Restorer.merge(edit self, piece: Piece, into: Spot, edit report: Report) {
+  for name in @can.items.list_names(@source(piece)) {
+    @restore(Piece { ..piece, inner: copy piece.inner + [name] }, into, edit report)
+  }
+
+  path = @atlas.path(into)
+  if @can.drop_if_emptied(@source(piece), names.relative(path)) {
+    report.lines.push("restored {@shown(path)}")
+  }
 }
 
 // Returns the folder that the piece belongs in. It climbs the piece's old parents until it finds
@@ -87,7 +149,7 @@ fn Restorer.refuse_if_stayed(self, folder: Piece) {
 fn Restorer.enter(edit self, above: Spot, parent: Parent, edit report: Report) -> Spot {
   path = @atlas.path(above) + [parent.name]
   if not @can.top.exists(names.relative(path)) {
-    @can.rebuild(parent, names.relative(path))
+    @atlas.lineages.add(@can.rebuild(parent, names.relative(path)))
     report.lines.push("rebuilt {@shown(path)}")
   }
 
@@ -101,3 +163,9 @@ fn Restorer.enter(edit self, above: Spot, parent: Parent, edit report: Report) -
 }
 
 fn Restorer.shown(self, path: [Name]) -> Text { names.absolute(@can.top_path + path) }
+
+fn Restorer.source(self, piece: Piece) -> Text { names.relative(@trash.path_in_can(piece)) }
+
+fn Restorer.is_folder(self, piece: Piece) -> Bool {
+  @can.items.stat(@source(piece))?.kind == :folder
+}

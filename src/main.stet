@@ -34,6 +34,7 @@ data Restoring {
   until: Text?,  // all that was removed up to the end of this day, minute or second
   tree: Bool,  // restore every deletion at or below the paths
   merge: Bool,  // if another folder has a folder's name, add the entries that it lacks
+  new_path: Text?,  // restore one item to this path, in place of its old one
 }
 
 type Paths = List<Text> where it.size > 0
@@ -45,7 +46,7 @@ Listing is cli.Cli {
 }
 
 Restoring is cli.Cli {
-  ids as "--id ID", since as "--since TIME", until as "--until TIME"
+  ids as "--id ID", since as "--since TIME", until as "--until TIME", new_path as "--as PATH"
 }
 
 fn local_zone() -> Zone {
@@ -87,6 +88,10 @@ fn run_list(paths: [Text], options: Listing, edit report: Report) {
 }
 
 fn run_restore(paths: [Text], options: Restoring, edit report: Report) {
+  if options.merge and options.new_path is not none {
+    fail cli.invalid("trash", "--merge doesn't go with --as")
+  }
+
   period = read_period(options.since, options.until)
   has_period = period != Period {}
   if paths.is_empty() and options.ids.is_empty() and not has_period {
@@ -101,7 +106,13 @@ fn run_restore(paths: [Text], options: Restoring, edit report: Report) {
     fail Refusal { reason: "nothing in the trash was removed in that period" }
   }
 
-  restore.restore(opened, chosen, options.merge, edit report)
+  new_path =
+    options.new_path else return restore.restore(opened, chosen, options.merge, edit report)
+  if chosen.size > 1 {
+    fail Refusal { reason: "--as takes one item, but {chosen.size} match" }
+  }
+
+  if chosen is [piece] { restore.restore_as(opened, piece, new_path, edit report) }
 }
 
 fn run(command: Command, edit report: Report) {

@@ -456,3 +456,17 @@ test "another folder is only filled with --merge, which overwrites nothing" with
     expect tree("{can}/items") == "1/ 1/c/ 1/c/x=X 1/e/ 1/e/a=old"
   })
 }
+
+test "--as restores one item beside what has its name, and overwrites nothing" with scenarios {
+  with_files([("d/a", "old"), ("b", "B")], () => {
+    _ = run_ok("put d b")
+    write_file("d/a", "new")
+    expect run_command("restore d b --as c") == refused("--as takes one item, but 2 match")
+    for path in ["d/a", "d", ".", "gone/a", "{can}/items/9", "/tmp/a"] {
+      expect run_command("restore d/a --as {path}").exit_code == 1
+    }
+
+    expect run_ok("restore d/a --as d/a.old") == "restored /here/d/a.old\n"
+    expect tree() == "d/ d/a=new d/a.old=old"
+  })
+}

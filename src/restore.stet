@@ -29,6 +29,22 @@ pub fn restore(trash: Trash, chosen: [Piece], merges: Bool, edit report: Report)
   }
 }
 
+// Restores a piece to a new path, in a folder that exists, for when its old name is taken.
+pub fn restore_as(trash: Trash, piece: Piece, given: Str, edit report: Report) {
+  (folder_text, name) = names.split_last(given)
+    else fail Refusal { reason: "--as takes the whole new path, with a name at its end" }
+  folder = folders.resolve(folder_text)
+  path = folder + [name]
+  if path.has(folders.can_name()) { fail Refusal { reason: "{given} is part of the trash" } }
+
+  can = trash.can_of(piece)
+  into = io.Folder.open_to_edit(folders.path_of(folder))
+  can.take_out(names.relative(trash.path_in_can(piece)), into, name)
+  report.lines.push("restored {names.absolute(path)}")
+  into.sync()
+  can.finish_moves_out([])
+}
+
 // One restore's work in one can. `entered` has the folders that have yet to be synced, as paths
 // from the top, and `stayed` has the pieces that couldn't be restored.
 type Restorer {

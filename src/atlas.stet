@@ -2,7 +2,7 @@
 // looking, so the atlas looks where the folder is likeliest to be, and only then searches all of
 // the can's top. It remembers what it has seen, so one restore reads no folder twice.
 import ./cans { Can }
-import ./folders { Mount }
+import ./folders
 import ./lineages { Lineages }
 import ./names { Name }
 import ./records { FolderId, Parent }
@@ -19,7 +19,6 @@ data Place { above: Spot, name: Name }
 // `item_names` gives the name that each entry of items/ had before it was trashed.
 pub type Atlas {
   can: read Can,
-  mount: Mount,
   pub lineages: Lineages,
   item_names: Map<Name, Name>,
   places: Map<FolderId, Place> = Map(),
@@ -27,11 +26,11 @@ pub type Atlas {
   waiting: Deque<Spot>,
 }
 
-pub fn Atlas.new(can: Can, take item_names: Map<Name, Name>) -> Atlas {
+pub fn Atlas.new(can: Can, take lineages: Lineages, take item_names: Map<Name, Name>) -> Atlas {
   var waiting = Deque<Spot>()
   waiting.push_back(:top)
   waiting.push_back(:items)
-  Atlas { can, mount: folders.mount_of(can.top), lineages: can.lineages(), item_names, waiting }
+  Atlas { can, lineages, item_names, waiting }
 }
 
 // Returns whether a spot is in the trash, and its path, which is from items/ if so, and otherwise
@@ -95,26 +94,18 @@ fn Atlas.list(edit self, spot: Spot) {
   if @listed.has(spot) { return }
   @listed.add(spot)
 
-  // A search crosses folders that have nothing to do with the item, so it passes over any that it
-  // can't read. At worst, a parent that it misses is rebuilt.
   (is_trashed, path) = @trace(spot)
   start = if is_trashed { @can.items } else { @can.top }
-  entries = folders.entries(start, path) catch _ { return }
-  for entry in entries {
-    if entry.kind is :folder | :unknown and Name.of(entry.text()) is some(name) {
-      @look(spot, name)
-    }
-  }
+  for name in folders.subfolder_names(start, path) { @look(spot, name) }
 }
 
 // Notes the folder that has this name, if there is one. Call it for whatever has left the trash.
 pub fn Atlas.look(edit self, above: Spot, name: Name) {
-  if name == folders.can_name() { return }
   (is_trashed, path) = @trace(above)
   start = if is_trashed { @can.items } else { @can.top }
   own_name = if above is :items { @item_names.get(name) else return } else { name }
-  id = folders.id_on(@mount, start, path + [name], own_name) catch _ { return }
-  if id is some(found) { _ = @note(found, above, name) }
+  id = folders.id_on(@can.mount, start, path + [name], own_name) else return
+  _ = @note(id, above, name)
 }
 
 // Notes where a folder is. A known one only moves out of the trash, so the places never form a

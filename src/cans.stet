@@ -9,7 +9,7 @@ import file_details
 import io
 import json
 import unix { Process }
-import ./folders
+import ./folders { Mount }
 import ./lineages { Lineages, StandIn }
 import ./names { Name }
 import ./records { Number, OwnerId, Parent, Record }
@@ -18,6 +18,7 @@ import ./report { Refusal }
 pub type Can {
   pub readonly top_path: List<Name>,
   pub readonly top: io.Folder,
+  pub readonly mount: Mount,
   pub readonly identity: (Int, Int),  // the same for one can, by whichever path it was opened
   folder: io.Folder,
   pub readonly items: io.Folder,
@@ -42,7 +43,15 @@ pub fn open(top_path: [Name]) -> Can? {
     items = folder.subfolder("items")
     details = file_details.metadata_of(folder)
     identity = (details.device, details.inode)
-    some(Can { top_path, identity, records: folder.subfolder("records"), top, folder, items })
+    some(Can {
+      top_path,
+      mount: folders.mount_of(top),
+      identity,
+      records: folder.subfolder("records"),
+      top,
+      folder,
+      items,
+    })
   } catch io.Error { reason: :missing | :not_folder, .. } {
     none
   }

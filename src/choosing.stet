@@ -1,4 +1,5 @@
 // Works out which pieces of the trash a command line asks for.
+import ./candidates { Candidates }
 import ./folders
 import ./names { Name }
 import ./periods { Period }
@@ -26,24 +27,31 @@ fn Request.admits(self, deletion: Deletion) -> Bool {
 
 // Returns the pieces in the order to restore them. With no paths, that's all that it admits.
 pub fn choose(trash: Trash, request: Request, edit report: Report) -> List<Piece> {
-  candidates = Candidates(trash, request)
   for number in request.numbers {
     if not trash.deletions.any(deletion => deletion.number == number) {
       report.problems.push("nothing in the trash has the ID {number}")
     }
   }
 
-  if request.paths.is_empty() { return candidates.all.map(at => Piece { deletion: at }) }
+  var admitted = List<Size>()
+  for at, deletion in trash.deletions {
+    if request.admits(deletion) { admitted.push(at) }
+  }
 
+  if request.paths.is_empty() { return admitted.map(at => Piece { deletion: at }) }
+
+  candidates = Candidates(trash, admitted)
   var chosen = List<Piece>()
   for Asked { given, spellings } in request.paths {
-    versions = spellings.flat_map(path => candidates.versions_of(path))
-    if request.reach is :newest and versions.min_by(piece => piece.deletion) is some(newest) {
-      chosen.push(newest)
-      continue
+    if request.reach is :newest {
+      versions = spellings.flat_map(path => candidates.versions_of(path))
+      if versions.min_by(piece => piece.deletion) is some(newest) {
+        chosen.push(newest)
+        continue
+      }
     }
 
-    tree = versions + spellings.flat_map(path => candidates.below(path))
+    tree = spellings.flat_map(path => candidates.tree_of(path))
     if tree.is_empty() {
       report.problems.push("nothing in the trash matches {given}")
     } else if request.reach is :newest {
@@ -54,37 +62,4 @@ pub fn choose(trash: Trash, request: Request, edit report: Report) -> List<Piece
   }
 
   pieces.in_restoring_order(chosen)
-}
-
-// The deletions that a request admits, as positions in `trash.deletions`.
-type Candidates { trash: read Trash, all: List<Size>, by_origin: Map<List<Name>, List<Size>> }
-
-fn Candidates.new(trash: Trash, request: Request) -> Candidates {
-  var all = List<Size>(), by_origin = Map<List<Name>, List<Size>>()
-  for at, deletion in trash.deletions {
-    if request.admits(deletion) {
-      all.push(at)
-      by_origin.get_or_insert(deletion.origin, []).push(at)
-    }
-  }
-
-  Candidates { trash, all, by_origin }
-}
-
-// Finds what had exactly this path: items, and parts of folders that were above it.
-fn Candidates.versions_of(self, path: [Name]) -> List<Piece> {
-  var found = List<Piece>()
-  for size in 1..=path.size {
-    for at in @by_origin.get(path[..size]) else continue {
-      piece = Piece { deletion: at, inner: path[size..] }
-      if @trash.has(piece) { found.push(piece) }
-    }
-  }
-
-  found
-}
-
-// Finds the items that were anywhere below this path.
-fn Candidates.below(self, path: [Name]) -> List<Piece> {
-  @all.filter(at => @trash.deletions[at].origin.starts_with(path)).map(at => Piece { deletion: at })
 }

@@ -108,15 +108,6 @@ fn id_of(folder: io.Folder, name: Name) -> FolderId {
   }
 }
 
-// Identifies what's at `path` below `start`, if it's a folder on this mount.
-pub fn id_on(mount: Mount, start: io.Folder, path: [Name], name: Name) -> FolderId? {
-  // Looking first avoids opening another file system, which might be slow or mount itself.
-  stat = try start.stat(names.relative(path))
-  if stat.kind is not :folder or stat.device != mount.device { return none }
-  folder = start.subfolder(names.relative(path))
-  if mount_of(folder) == mount { id_of(folder, name) } else { none }
-}
-
 // Describes the folder at `path` below `start`. It fails if that's anything else, even a link to
 // one.
 pub fn describe(start: io.Folder, path: [Name], name: Name) -> Parent {
@@ -136,11 +127,50 @@ pub fn describe_way(start: io.Folder, path: [Name]) -> List<Parent> {
   List.filled_by(path.size, at => describe(start, path[..at + 1], path[at]))
 }
 
-// Lists a folder with each entry's kind, without looking any of them up.
-pub fn entries(start: io.Folder, path: [Name]) -> List<unix.Entry> {
-  if not path.is_empty() { return entries(start.subfolder(names.relative(path)), []) }
-  match FileInfo.read_folder(start.handle) {
-    :ok(found) => found
-    :failed(reason) => fail start.error("", reason)
+// The rest is for searches. They cross folders that have nothing to do with the item, such as a
+// dead network mount, so they pass over whatever they can't read. At worst, a parent is missed and
+// rebuilt.
+
+// Identifies what's at `path` below `start`, if it's a folder on this mount.
+pub fn id_on(mount: Mount, start: io.Folder, path: [Name], name: Name) -> FolderId? {
+  {
+    // Looking first avoids opening another file system, which might be slow or mount itself.
+    stat = try start.stat(names.relative(path))
+    if stat.kind is not :folder or stat.device != mount.device { return none }
+    folder = start.subfolder(names.relative(path))
+    if mount_of(folder) == mount { some(id_of(folder, name)) } else { none }
+  } catch io.Error(_) {
+    none
   }
+}
+
+// Lists what may be a folder at `path`, apart from a can, without looking each entry up.
+pub fn subfolder_names(start: io.Folder, path: [Name]) -> List<Name> {
+  if not path.is_empty() {
+    return subfolder_names(
+      start.subfolder(names.relative(path)) catch io.Error(_) { return [] },
+      [],
+    )
+  }
+
+  :ok(entries) = FileInfo.read_folder(start.handle) else return []
+  can = can_name()
+  entries
+    .filter_map(entry => if entry.kind is :folder | :unknown {
+      Name.of(entry.text())
+    } else {
+      none
+    })
+    .filter(name => name != can)
+}
+
+// Identifies the folder at `path`, and each one below it.
+pub fn ids_in(mount: Mount, start: io.Folder, path: [Name], name: Name) -> List<FolderId> {
+  var ids = List<FolderId>(), waiting: List<(List<Name>, Name)> = [(path, name)]
+  while waiting.pop() is some((here, own_name)) {
+    ids.push(id_on(mount, start, here, own_name) else continue)
+    for below in subfolder_names(start, here) { waiting.push((copy here + [below], below)) }
+  }
+
+  ids
 }

@@ -470,3 +470,25 @@ test "--as restores one item beside what has its name, and overwrites nothing" w
     expect tree() == "d/ d/a=new d/a.old=old"
   })
 }
+
+test "an item can be asked for by its folder's new name" with scenarios {
+  with_files([("d/e/a", "A"), ("d/f/b", "B")], () => {
+    _ = run_ok("put d/e/a d/f")
+    on_disk(() => io.rename("d", "g"))
+    write_file("d/e/a", "another folder's")
+    _ = run_ok("put d/e/a")
+    expect run_ok("list g").lines().size == 3
+    _ = run_ok("restore g/e/a g/f/b")
+    expect tree() == "d/ d/e/ g/ g/e/ g/e/a=A g/f/ g/f/b=B"
+  })
+}
+
+test "--tree takes in what was removed from a folder before it moved into the tree" with scenarios {
+  with_files([("old/e/a", "A"), ("old/b", "B"), ("g/c", "C"), ("other/x", "X")], () => {
+    _ = run_ok("put old/e/a old/e other/x")
+    on_disk(() => io.rename("old", "g/new"))
+    if each(true, false) { _ = run_ok("put g") }
+    _ = run_ok("restore --tree g")
+    expect tree() == "g/ g/c=C g/new/ g/new/b=B g/new/e/ g/new/e/a=A other/"
+  })
+}

@@ -54,8 +54,10 @@ fn examine(given: Str, home: [Name]) -> Target {
   if home.starts_with(path) { fail Refusal { reason: "it holds the trash" } }
 
   top = tops.top_for(folder, home)
-  parents = folders.describe_way(io.Folder.open_to_read(folders.path_of(top)), folder[top.size..])
-  Target { given, top, record: Record { removed_at: Clock.now(), parents, name } }
+  start = io.Folder.open_to_read(folders.path_of(top))
+  parents = folders.describe_way(start, folder[top.size..])
+  id = folders.id_on(folders.mount_of(start), start, path[top.size..], name)
+  Target { given, top, record: Record { removed_at: Clock.now(), parents, name, id } }
 }
 
 // The targets share their syncs, so a long list takes little longer than one.

@@ -16,8 +16,9 @@ pub data Parent { name: Name, id: FolderId, mode: Mode, user: OwnerId, group: Ow
 pub type Mode = Int where 0 <= it <= 0o7777
 pub type OwnerId = Int where 0 <= it < 0xffff_ffff
 
-// `parents` begins just below the folder that holds the trash, and ends with the item's own.
-pub data Record { removed_at: Moment, parents: List<Parent>, name: Name }
+// `parents` begins just below the folder that holds the trash, and ends with the item's own. `id`
+// is there if the item is a folder that could be read.
+pub data Record { removed_at: Moment, parents: List<Parent>, name: Name, id: FolderId? }
 
 pub Record is Json { is_saved = true }
 

@@ -21,7 +21,7 @@ pub fn restore(trash: Trash, chosen: [Piece], merges: Bool, edit report: Report)
       can,
       can_at,
       merges,
-      atlas: Atlas(can, trash.item_names(can_at)),
+      atlas: Atlas(can, trash.lineages[can_at], trash.item_names(can_at)),
     }
 
     for piece in of_can { restorer.restore(piece, none, edit report) }

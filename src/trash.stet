@@ -2,6 +2,7 @@
 import io
 import ./cans { Can }
 import ./folders
+import ./lineages { Lineages }
 import ./names { Name }
 import ./pieces { Piece }
 import ./records { Number, Parent, Record }
@@ -18,6 +19,7 @@ fn Deletion.entry(self) -> Name { "{@number}" }
 // `deletions` has the newest first, and `positions` finds one there by its can and its entry.
 pub type Trash {
   pub readonly cans: List<Can> = [],
+  pub readonly lineages: List<Lineages> = [],  // for each can
   pub readonly deletions: List<Deletion> = [],
   positions: Map<(Size, Name), Size> = Map(),
   locks: List<io.Lock> = [],
@@ -58,6 +60,7 @@ fn Trash.add(edit self, take can: Can, edit report: Report) {
     @deletions.push(Deletion { number, record, can: @cans.size, origin })
   }
 
+  @lineages.push(can.lineages())
   @cans.push(can)
 }
 

@@ -105,10 +105,9 @@ pub fn Can.take_in(self, number: Number, record: Record) {
 }
 
 // Makes the moves so far durable. `left` has the folders that items left, as paths from the top.
-pub fn Can.finish_moves_in(self, left: [Text]) {
+pub fn Can.sync_moves_in(self, left: [Text]) {
   @items.sync()
   @top.sync_all(left)
-  @remove_unused_records()
 }
 
 // Moves what's at `from` in items/ to `to` in the folder `into`. The system checks that the name is
@@ -164,20 +163,32 @@ fn Can.give_draft(self, user: OwnerId?, group: OwnerId) -> Bool {
 // Removes the folder at `path` in items/, if all its entries have moved to `merged_into`, a path
 // from the top. Returns whether they had.
 pub fn Can.drop_if_emptied(self, path: Str, merged_into: Str) -> Bool {
-  @top.sync(merged_into)
-  @items.sync(path)
+  @sync_moves_out([merged_into], [path])
   @items.remove_folder_if_empty(path, durable: false)
 }
 
-// Makes the moves so far durable. `entered` has the folders that changed, as paths from the top.
-pub fn Can.finish_moves_out(self, entered: [Text]) {
-  @top.sync_all(entered)
-  @items.sync()
-  @remove_unused_records()
+// Makes the moves so far durable. `entered` has the folders that they went to, as paths from the
+// top, and `left` has those that they came from, as paths in items/.
+pub fn Can.sync_moves_out(self, entered: [Text], left: [Text]) {
+  // A rebuilt folder above one of them may not be durable yet, if a run failed or was killed.
+  var way = Set.of(entered)
+  for path in entered {
+    var above = path[..]
+    while above.cut_last('/') is (shorter, some(_)) {
+      way.add(shorter)
+      above = shorter
+    }
+
+    way.add("")
+  }
+
+  @top.sync_all(way.keys())
+  @items.sync_all(left)
 }
 
-// items/ has to be synced first, or a power cut could bring an item back without its record.
-fn Can.remove_unused_records(self) {
+pub fn Can.remove_unused_records(self) {
+  // Without this, a power cut could bring an item back into the can without its record.
+  @items.sync()
   in_use = Set.of(@items.list_names())
   for name in @records.list_names() {
     if not in_use.has(name) { @records.remove(name, durable: false) }

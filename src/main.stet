@@ -128,7 +128,7 @@ fn run(command: Command, edit report: Report) {
   }
 }
 
-fn main() -> u8 {
+pub fn main() -> u8 {
   options = cli.read<Options>("trash") catch e { return cli.report(e) }
   var report = Report {}
   run(options.command, edit report) catch e {

@@ -69,15 +69,26 @@ fn put_in(top: [Name], home: [Name], targets: [Target], edit report: Report) {
   for at, target in targets { numbered.push((first + at, target.record)) }
   can.save_records(numbered)
 
-  var left = Set<Text>()
+  // `left` has the folders that are yet to be synced, and `on_the_way` has those and all above
+  // them.
+  var left = Set<Text>(), on_the_way = Set<List<Name>>()
   for at, (number, record) in numbered {
+    // Once a folder has moved, it can't be synced by its old path.
+    path = record.path()
+    if on_the_way.has(path) {
+      can.sync_moves_in(left.keys())
+      (left, on_the_way) = (Set(), Set())
+    }
+
     can.take_in(number, record) catch e {
       report.problems.push(cant_trash(targets[at].given, "{e.reason}"))
       continue
     }
 
-    left.add(names.relative(record.parents.map(parent => parent.name)))
+    left.add(names.relative(path[..path.size - 1]))
+    for size in 1..path.size { on_the_way.add(copy path[..size]) }
   }
 
-  can.finish_moves_in(left.keys())
+  can.sync_moves_in(left.keys())
+  can.remove_unused_records()
 }

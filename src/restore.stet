@@ -25,7 +25,8 @@ pub fn restore(trash: Trash, chosen: [Piece], merges: Bool, edit report: Report)
     }
 
     for piece in of_can { restorer.restore(piece, none, edit report) }
-    can.finish_moves_out(restorer.entered.keys())
+    can.sync_moves_out(restorer.entered.keys(), restorer.left.keys())
+    can.remove_unused_records()
   }
 }
 
@@ -42,11 +43,16 @@ pub fn restore_as(trash: Trash, piece: Piece, given: Str, edit report: Report) {
   can.take_out(names.relative(trash.path_in_can(piece)), into, name)
   report.lines.push("restored {names.absolute(path)}")
   into.sync()
-  can.finish_moves_out([])
+  can.sync_moves_out([], [folder_in_can(trash, piece)])
+  can.remove_unused_records()
 }
 
-// One restore's work in one can. `entered` has the folders that have yet to be synced, as paths
-// from the top, and `stayed` has the pieces that couldn't be restored.
+fn folder_in_can(trash: Trash, piece: Piece) -> Text {
+  names.relative(trash.path_in_can(piece)[..piece.inner.size])
+}
+
+// One restore's work in one can. `entered` and `left` have the folders that have yet to be synced,
+// and `stayed` has the pieces that couldn't be restored.
 type Restorer {
   trash: read Trash,
   can: read Can,
@@ -54,6 +60,7 @@ type Restorer {
   merges: Bool,
   atlas: Atlas,
   entered: Set<Text> = Set(),
+  left: Set<Text> = Set(),
   stayed: Set<Piece> = Set(),
 }
 
@@ -82,6 +89,7 @@ fn Restorer.bring_back(edit self, piece: Piece, into: Spot?, edit report: Report
 
   @atlas.look(folder, name)
   @entered.add(names.relative(@atlas.path(folder)))
+  @left.add(folder_in_can(@trash, piece))
   report.lines.push("restored {@shown(path)}")
 }
 

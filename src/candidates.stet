@@ -13,12 +13,17 @@ data Lineage { can: Size, founder: FolderId }
 // which their records know each folder.
 pub type Candidates {
   trash: read Trash,
-  all: [Size],
+  pub readonly all: [Size],
   by_origin: Map<List<Name>, List<Size>> = Map(),
   old_paths: Map<Lineage, Set<List<Name>>> = Map(),
 }
+  claim every _, positions in @by_origin {
+    every at in positions { @all.has(at) }
+  }
 
 pub fn Candidates.new(trash: Trash, all: [Size]) -> Candidates {
+  claim result.all == all
+
   var candidates = Candidates { trash, all }
   for at in all {
     deletion = trash.deletions[at]
@@ -48,6 +53,10 @@ fn Candidates.lineages_of(self, at: Size) -> List<Lineage> {
 // Finds what had exactly this path, or the same place in a folder that has been renamed to be on
 // it.
 pub fn Candidates.versions_of(self, path: [Name]) -> List<Piece> {
+  claim if succeeds {
+    every piece in result { @all.has(piece.deletion) }
+  }
+
   var found = @with_origin(path)
   for can_at, can in @trash.cans {
     below_top = path.strip_prefix(can.top_path) else continue
@@ -67,6 +76,10 @@ pub fn Candidates.versions_of(self, path: [Name]) -> List<Piece> {
 
 // Finds the items that had this path, and the parts that had it in folders that were above it.
 fn Candidates.with_origin(self, path: [Name]) -> List<Piece> {
+  claim if succeeds {
+    every piece in result { @all.has(piece.deletion) }
+  }
+
   var found = List<Piece>()
   for size in 1..=path.size {
     for at in @by_origin.get(path[..size]) else continue {
@@ -81,8 +94,15 @@ fn Candidates.with_origin(self, path: [Name]) -> List<Piece> {
 // Finds the versions of a path, the items that were below it, and the items that were removed from
 // any folder that's now in one of those or below the path.
 pub fn Candidates.tree_of(self, path: [Name]) -> List<Piece> {
+  claim if succeeds {
+    every piece in result { @all.has(piece.deletion) }
+  }
+
   var found = @versions_of(path), others = List<Size>()
   for at in @all {
+    invariant every piece in found { @all.has(piece.deletion) }
+    invariant every other in others { @all.has(other) }
+
     if @trash.deletions[at].origin.starts_with(path) {
       found.push(Piece { deletion: at })
     } else {
@@ -101,6 +121,8 @@ pub fn Candidates.tree_of(self, path: [Name]) -> List<Piece> {
 
   // An item is older than the deletion of its folder, so one pass from the newest finds them all.
   for at in others {
+    invariant every piece in found { @all.has(piece.deletion) }
+
     if @lineages_of(at).any(lineage => inside.has(lineage)) {
       found.push(Piece { deletion: at })
       inside.extend(@folders_in(Piece { deletion: at }))

@@ -91,6 +91,14 @@ pub fn Can.highest_number(self) -> Int {
 
 // Saves the records durably, so that their items may move in.
 pub fn Can.save_records(self, numbered: [(Number, Record)]) {
+  claim if succeeds {
+    every (number, record) in numbered {
+      any io.Folder.save_new(folder, name, saved, _, _) returned _ {
+        folder.name == @records.name and name == "{number}" and saved == json.encode(record).bytes
+      }
+    }
+  }
+
   for (number, record) in numbered {
     @records.save_new("{number}", json.encode(record), mode: 0o600, durable: false)
   }
@@ -129,6 +137,20 @@ const draft = "new-folder"
 
 // Makes an empty folder like `parent` at `path`, from the top. It's durable when this returns.
 pub fn Can.rebuild(self, parent: Parent, path: Str) -> StandIn {
+  claim never uses files except [
+    files.read,
+    io.Folder.remove_folder_if_empty,
+    io.Folder.make_folders,
+    io.Folder.rename_new,
+    io.Folder.append_lines,
+    file_details.set_metadata,
+  ]
+  claim before io.Folder.append_lines(folder, name, _, _) {
+    folder.name == @folder.name and name == stand_ins
+  }
+
+  claim before file_details.set_metadata(_, name, _, _, _, _, _) { name == draft }
+
   _ = @folder.remove_folder_if_empty(draft, durable: false)
   @folder.make_folders(draft, mode: 0o700, durable: false)
 
@@ -187,6 +209,16 @@ pub fn Can.sync_moves_out(self, entered: [Text], left: [Text]) {
 }
 
 pub fn Can.remove_unused_records(self) {
+  claim never uses files except [files.read, io.Folder.sync, io.Folder.remove]
+
+  // Only a record that has no item is removed, or else the list of stand-ins.
+  claim before io.Folder.remove(folder, name, _) {
+    (folder.name == @folder.name and name == stand_ins)
+      or (folder.name == @records.name and any io.Folder.list_names(listed, _) returned items {
+        listed.name == @items.name and not items.has(name)
+      })
+  }
+
   // Without this, a power cut could bring an item back into the can without its record.
   @items.sync()
   in_use = Set.of(@items.list_names())

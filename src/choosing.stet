@@ -25,8 +25,36 @@ fn Request.admits(self, deletion: Deletion) -> Bool {
   (@numbers.is_empty() or @numbers.has(deletion.number)) and @period.has(deletion.record.removed_at)
 }
 
+spec fn is_asked_for(deletion: Deletion, request: Request) -> Bool {
+  removed_at = deletion.record.removed_at
+  (request.period.start else removed_at) <= removed_at
+    and not (request.period.end is some(end) and end <= removed_at)
+    and (request.numbers.size == 0 or any number in request.numbers { number == deletion.number })
+}
+
 // Returns the pieces in the order to restore them. With no paths, that's all that it admits.
 pub fn choose(trash: Trash, request: Request, edit report: Report) -> List<Piece> {
+  // Nothing is chosen from outside the period, or with another ID than those that were given.
+  claim if succeeds {
+    every piece in result {
+      piece.deletion < trash.deletions.size
+        and is_asked_for(trash.deletions[piece.deletion], request)
+    }
+  }
+
+  // Without paths, nothing that was asked for is left out.
+  claim if succeeds and request.paths.is_empty() {
+    every at, deletion in trash.deletions {
+      if is_asked_for(deletion, request) {
+        any piece in result { piece.deletion == at and piece.inner.is_empty() }
+      }
+    }
+  }
+
+  claim if succeeds {
+    every at in 1..result.size { result[at - 1].deletion <= result[at].deletion }
+  }
+
   for number in request.numbers {
     if not trash.deletions.any(deletion => deletion.number == number) {
       report.problems.push("nothing in the trash has the ID {number}")
@@ -40,18 +68,26 @@ pub fn choose(trash: Trash, request: Request, edit report: Report) -> List<Piece
 
   if request.paths.is_empty() { return admitted.map(at => Piece { deletion: at }) }
 
+  prove every at in admitted {
+    at < trash.deletions.size and is_asked_for(trash.deletions[at], request)
+  }
+
   candidates = Candidates(trash, admitted)
   var chosen = List<Piece>()
   for Asked { given, spellings } in request.paths {
+    invariant every piece in chosen { admitted.has(piece.deletion) }
+
     if request.reach is :newest {
-      versions = spellings.flat_map(path => candidates.versions_of(path))
+      var versions = List<Piece>()
+      for path in spellings { versions.append(candidates.versions_of(path)) }
       if versions.min_by(piece => piece.deletion) is some(newest) {
         chosen.push(newest)
         continue
       }
     }
 
-    tree = spellings.flat_map(path => candidates.tree_of(path))
+    var tree = List<Piece>()
+    for path in spellings { tree.append(candidates.tree_of(path)) }
     if tree.is_empty() {
       report.problems.push("nothing in the trash matches {given}")
     } else if request.reach is :newest {

@@ -29,6 +29,8 @@ pub fn tops(home: [Name]) -> List<List<Name>> {
 // first. A number isn't used again after its item is restored, so an old listing never names the
 // wrong item. They're all above `highest_in_can`, in case the index was lost.
 pub fn reserve_numbers(home: [Name], top: [Name], count: Size, highest_in_can: Int) -> Number {
+  claim never uses files except [io.update]
+
   var before = 0
   path = index_path(home)
   io.update(path, saved => {

@@ -4,7 +4,9 @@ import cli
 import io
 import system
 import zone { Zone }
+import ./cans
 import ./choosing { Asked, Reach, Request }
+import ./index
 import ./listing
 import ./periods { Period }
 import ./put
@@ -12,6 +14,27 @@ import ./records { Number }
 import ./report { Refusal, Report }
 import ./restore
 import ./trash { Trash }
+
+// Nothing is overwritten or destroyed. The only move is one that fails if the name is taken, and
+// the only removal is of an empty folder. The last three keep the can's own files, and have their
+// own claims.
+claim never uses files except [
+  files.read,
+  io.Folder.open_to_edit,
+  io.Folder.lock,
+  io.Folder.sync,
+  io.Folder.sync_all,
+  io.Folder.make_folders,
+  io.Folder.save_new,
+  io.Folder.rename_new,
+  io.Folder.remove_folder_if_empty,
+  cans.Can.rebuild,
+  cans.Can.remove_unused_records,
+  index.reserve_numbers,
+]
+
+// So that `put_in`'s claim covers every item that enters a can.
+claim never uses cans.Can.take_in except [put.put_in]
 
 // Removes files and folders reversibly.
 data Options { command: Command }

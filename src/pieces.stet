@@ -10,11 +10,34 @@ fn Piece.covers(self, other: Piece) -> Bool {
   @deletion == other.deletion and other.inner.starts_with(@inner)
 }
 
+spec fn brings_back(moved: Piece, wanted: Piece) -> Bool {
+  moved.deletion == wanted.deletion and wanted.inner.starts_with(moved.inner)
+}
+
 // Puts the newest first, and leaves out each piece that's in another. That order undoes the
 // deletions in reverse, so a folder is back before the entries that were removed from it earlier.
 pub fn in_restoring_order(pieces: [Piece]) -> List<Piece> {
+  claim every piece in result { pieces.has(piece) }
+  claim every piece in pieces {
+    any kept in result { brings_back(kept, piece) }
+  }
+
+  claim every at in 1..result.size { result[at - 1].deletion <= result[at].deletion }
+
+  sorted = pieces.sorted_by(piece => piece.inner[..]).sorted_by(piece => piece.deletion)
+  prove every piece in pieces { sorted.has(piece) }
   var ordered = List<Piece>()
-  for piece in pieces.sorted_by(piece => (piece.deletion, piece.inner[..])) {
+  for at, piece in sorted {
+    invariant every done in 0..at {
+      any kept in ordered { brings_back(kept, sorted[done]) }
+    }
+
+    invariant every kept in ordered {
+      every later in at..sorted.size { kept.deletion <= sorted[later].deletion }
+    }
+
+    invariant every next in 1..ordered.size { ordered[next - 1].deletion <= ordered[next].deletion }
+
     // A folder sorts just before what's in it.
     if ordered.last() is some(last) and last.covers(piece) { continue }
     ordered.push(piece)

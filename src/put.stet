@@ -62,6 +62,13 @@ fn examine(given: Str, home: [Name]) -> Target {
 
 // The targets share their syncs, so a long list takes little longer than one.
 fn put_in(top: [Name], home: [Name], targets: [Target], edit report: Report) {
+  // An item only moves once its own record has been saved, in the same can.
+  claim before cans.Can.take_in(can, number, record) {
+    any cans.Can.save_records(saver, saved) returned _ {
+      saver.identity == can.identity and saved.has((number, record))
+    }
+  }
+
   can = cans.create(top)
   _lock = can.lock()
   first = index.reserve_numbers(home, top, targets.size, can.highest_number())

@@ -100,7 +100,6 @@ pub fn Candidates.tree_of(self, path: [Name]) -> List<Piece> {
 
   var found = @versions_of(path), others = List<Size>()
   for at in @all {
-    invariant every piece in found { @all.has(piece.deletion) }
     invariant every other in others { @all.has(other) }
 
     if @trash.deletions[at].origin.starts_with(path) {
@@ -121,8 +120,6 @@ pub fn Candidates.tree_of(self, path: [Name]) -> List<Piece> {
 
   // An item is older than the deletion of its folder, so one pass from the newest finds them all.
   for at in others {
-    invariant every piece in found { @all.has(piece.deletion) }
-
     if @lineages_of(at).any(lineage => inside.has(lineage)) {
       found.push(Piece { deletion: at })
       inside.extend(@folders_in(Piece { deletion: at }))

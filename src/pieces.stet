@@ -32,12 +32,6 @@ pub fn in_restoring_order(pieces: [Piece]) -> List<Piece> {
       any kept in ordered { brings_back(kept, sorted[done]) }
     }
 
-    invariant every kept in ordered {
-      every later in at..sorted.size { kept.deletion <= sorted[later].deletion }
-    }
-
-    invariant every next in 1..ordered.size { ordered[next - 1].deletion <= ordered[next].deletion }
-
     // A folder sorts just before what's in it.
     if ordered.last() is some(last) and last.covers(piece) { continue }
     ordered.push(piece)

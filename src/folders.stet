@@ -113,13 +113,11 @@ fn id_of(folder: io.Folder, name: Name) -> FolderId {
 pub fn describe(start: io.Folder, path: [Name], name: Name) -> Parent {
   folder = start.subfolder(names.relative(path))
   details = file_details.metadata_of(folder)
-  Parent {
-    name,
-    id: id_of(folder, name),
-    mode: details.mode,
-    user: details.user,
-    group: details.group,
-  }
+
+  // With an ACL, the group's bits are a mask for its entries, and may be more than the group has.
+  has_acl = FileInfo.get_attribute(folder.handle, "system.posix_acl_access") is :ok(_)
+  mode = if has_acl { details.mode & 0o7707 } else { details.mode }
+  Parent { name, id: id_of(folder, name), mode, user: details.user, group: details.group }
 }
 
 // Describes each folder on the way down `path`, which begins below `start`.

@@ -492,3 +492,24 @@ test "--tree takes in what was removed from a folder before it moved into the tr
     expect tree() == "g/ g/c=C g/new/ g/new/b=B g/new/e/ g/new/e/a=A other/"
   })
 }
+
+test "permissions that stop one move don't stop the others" with scenarios {
+  machine.with_machine(
+    main,
+    [("locked/a", "A"), ("unreadable/b", "B"), ("d/c", "C"), ("e", "E")],
+    () => {
+      on_disk(() => {
+        file_details.chmod("locked", 0o555)
+        file_details.chmod("unreadable", 0o300)
+      })
+
+      expect run_command("put locked/a unreadable d/c e").stderr.lines()
+        == ["trash: can't trash locked/a: access is denied"]
+      expect run_ok("list").lines().size == 4
+      on_disk(() => file_details.chmod("d", 0o555))
+      restored = run_command("restore --since today")
+      expect restored.stdout == "restored /here/e\nrestored /here/unreadable\n"
+      expect restored.stderr.starts_with("trash: /here/d/c (ID 3) stays in the trash")
+    },
+  )
+}

@@ -16,3 +16,26 @@
 5. An item goes back into the folder that it came from, even if that was renamed. If the folder is
    gone, it's rebuilt first.
 6. I can tell every deletion from the others, and a restore brings back only what I asked for.
+
+## Other rules
+- Outside the home folder's file system, or outside the home folder, the can is in the highest folder
+  above the item that's on the same mount and that the user may write, as in `/tmp/.tree-trash-1000`.
+- `put link/` trashes the link, and not its target. `.`, `..`, `/`, a can, and the home folder or one
+  above it are refused. One operand that fails doesn't stop the others.
+- An ID isn't used again, and a restore goes by the order of the IDs, and not by the clock.
+- `--until` includes the whole day, minute or second that it names. Where the clocks change, a period
+  covers both readings of a time.
+- A path may be given by its folder's old name or by its new one. The listing shows the old one.
+- `--tree` and a listing also take in what was removed from a folder before it was moved into the tree.
+- A parent that's in the trash too is rebuilt by the name, and in the place, that it had when it was
+  trashed. One that has left the folder that holds the can counts as gone.
+- If a parent is gone or trashed and another folder has its name, the item goes into that one, unless a
+  different user owns it. A link with that name isn't followed, and the item stays in the trash.
+- If a restore can't bring a folder back, what was removed from that folder stays in the trash too.
+- A rebuilt folder has the old one's mode, owner and group, as far as the user may give them, but not
+  its times, ACL or attributes. Its owner always has full access. Its group has none if the old group
+  can't be kept, or if there was an ACL.
+- Restoring a folder merges it into the one that was rebuilt for it, wherever that is now, and the
+  rebuilt one's permissions stay. In any merge, an entry whose name is taken stays in the trash.
+- A damaged record or index is reported with exit code 1, and is left alone. Other items can still be
+  listed and restored, but nothing is trashed until a damaged index is removed.

@@ -457,6 +457,64 @@ test "another folder is only filled with --merge, which overwrites nothing" with
   })
 }
 
+test "one merge brings back a tree that was removed in several steps" with scenarios {
+  with_files(
+    [("site/index.html", "home"), ("site/css/a.css", "a"), ("site/css/b.css", "b")],
+    () => {
+      _ = run_ok("put site/index.html site/css/a.css site/css site")
+      write_file("site/css/new.css", "new")
+      unmerged = run_command("restore --tree site")
+      expect unmerged.exit_code == 1
+        and unmerged.stdout == ""
+        and unmerged.stderr.contains("--merge")
+      expect run_ok("restore {each("--tree site", "--since 1h")} --merge").lines() == [
+        "restored /here/site",
+        "restored /here/site/css/b.css",
+        "restored /here/site/css",
+        "restored /here/site/index.html",
+        "restored /here/site/css/a.css",
+      ]
+      expect tree("site") == "css/ css/a.css=a css/b.css=b css/new.css=new index.html=home"
+      expect run_command("list site") == refused("nothing in the trash matches site")
+    },
+  )
+}
+
+test "in a merge, a name that's taken doesn't hold back the others" with scenarios {
+  with_files(
+    [
+      ("docs/old/a.txt", "a"),
+      ("docs/old/b.txt", "b"),
+      ("docs/old/c.txt", "c"),
+      ("docs/d.txt", "d"),
+    ],
+    () => {
+      _ = run_ok("put docs/old/a.txt docs/old/b.txt docs/d.txt docs/old docs")
+      write_file("docs/old/b.txt", "new")
+      restored = run_command("restore --since 1h docs --merge")
+      expect restored.exit_code == 1
+      expect restored.stderr
+        == "trash: /here/docs/old/b.txt (ID 2) stays in the trash: /here/docs/old/b.txt exists\n"
+      expect tree("docs") == "d.txt=d old/ old/a.txt=a old/b.txt=new old/c.txt=c"
+      expect tree("{can}/items") == "2=b"
+    },
+  )
+}
+
+test "an item follows its renamed folder into the one that it was merged into" with scenarios {
+  with_files([("d/a", "A"), ("d/b", "B")], () => {
+    _ = run_ok("put d/a")
+    on_disk(() => io.rename("d", "g"))
+    _ = run_ok("put g")
+    write_file("g/c", "C")
+    for command in each("restore --tree g --merge", "restore g --merge; restore d/a").split(';') {
+      _ = run_ok(command)
+    }
+
+    expect tree() == "g/ g/a=A g/b=B g/c=C"
+  })
+}
+
 test "--as restores one item beside what has its name, and overwrites nothing" with scenarios {
   with_files([("d/a", "old"), ("b", "B")], () => {
     _ = run_ok("put d b")

@@ -2,7 +2,7 @@
 // was trashed, renamed, removed or restored in between, restoring everything has to give the
 // model's tree.
 import io
-import server/scenarios
+import server/scenarios { run_command }
 import ./folders { Births }
 import ./machine { StampedBirths, on_disk, run_ok, tree }
 import ./main
@@ -88,7 +88,7 @@ fn main_with_births() -> u8 {
   with Births = StampedBirths {} { main.main() }
 }
 
-fn expect_tree_comes_back(steps: [Step]) {
+fn after_history(steps: [Step], scene: fn(Model)) {
   machine.with_machine(main_with_births, [], () => {
     var model = Model { nodes: [] }
     for at, parent in first_parents {
@@ -97,14 +97,56 @@ fn expect_tree_comes_back(steps: [Step]) {
     }
 
     for step in steps { model.play(step) }
+    scene(model)
+  })
+}
+
+fn sorted_tree() -> List<Text> { tree().words().map(word => Text(word)).sorted() }
+
+test "after any history, restoring everything gives the whole tree" (steps: Steps) with scenarios {
+  set_time_limit(120s)
+  after_history(steps, model => {
     if run_ok("list") != "" { _ = run_ok("restore {each("--since today", "--tree .")}") }
     expected = List.filled_by(model.nodes.size, at => model.entry(at))
-    expect tree().words().map(word => Text(word)).sorted() == expected.sorted()
+    expect sorted_tree() == expected.sorted()
     expect run_ok("list") == ""
   })
 }
 
-test "after any history, restoring everything gives the whole tree" (steps: Steps) with scenarios {
+// After the history, the nodes in `removed` are trashed too, and then a build makes the missing
+// folders again, and those of the missing files that are in `built`.
+test "after any history and a build, one merge brings back all whose name is free" (
+  steps: Steps,
+  removed: [Which; 6],
+  built: [Which; 2],
+) with scenarios {
   set_time_limit(120s)
-  expect_tree_comes_back(steps)
+  after_history(steps.map(step => step) + removed.map(at => Step.put(at)), model => {
+    if run_ok("list") == "" { return }
+    var expected = List<Text>(), taken = List<Text>()
+    for at in 0..model.nodes.size {
+      path = model.path(at)
+      if at < folder_count {
+        on_disk(() => io.Folder.open_to_edit(".").make_folders(path))
+      }
+
+      if at >= folder_count and built.has(at) and not model.is_on_disk(at) {
+        scenarios.write_file(path, "new")
+        taken.push("/here/{path} exists")
+        expected.push("{path}=new")
+      } else {
+        expected.push(model.entry(at))
+      }
+    }
+
+    command = "restore --merge {each("--since today", "--tree .")}"
+    merged = run_command(command)
+    expect sorted_tree() == expected.sorted()
+    reasons =
+      merged.stderr.lines().map(line => Text(line.cut_text("stays in the trash: ").1 else line))
+    expect reasons.sorted() == taken.sorted()
+    expect merged.exit_code == if taken.is_empty() { 0 } else { 1 }
+    if taken.is_empty() { expect run_ok("list") == "" }
+    expect run_command(command).stdout == ""
+  })
 }

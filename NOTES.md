@@ -1,12 +1,9 @@
 # Notes
 
 ## Open questions
-- **Should there be a command that empties the trash?** SPEC.md has none, so there is none, and the
-  program has no way to destroy a file. README.md says how to free the space by hand.
-- **Where does an item go if its folder was renamed, and a new folder has the old name?** It follows
-  the renamed folder, since that's the tree that it was part of.
-- **Which deletion wins when a restore covers several of one path?** The newest. The others stay in
-  the trash, and the restore says so.
+- **Should a merge print its lines in the order of the IDs, as every other restore does?** The ticket
+  on merges lists `site/css/a.css` (ID 2) after `site/index.html` (ID 1), so they're printed that way,
+  by the rule below. Plain order would be simpler: just the loop of `Restorer.restore_all`.
 
 ## Rules that must always hold
 1. A restore never overwrites something that has the old name now.
@@ -16,8 +13,13 @@
 5. An item goes back into the folder that it came from, even if that was renamed. If the folder is
    gone, it's rebuilt first.
 6. I can tell every deletion from the others, and a restore brings back only what I asked for.
+7. One restore of a tree or a period brings back all of it that can come back. Running it again
+   straight away brings back nothing more.
 
 ## Other rules
+- An item follows its renamed folder, even if a new folder has the old name.
+- Of several deletions of one path, a restore brings back the newest. The others stay in the trash,
+  and it says so.
 - Outside the home folder's file system, or outside the home folder, the can is in the highest folder
   above the item that's on the same mount and that the user may write, as in `/tmp/.tree-trash-1000`.
 - `put link/` trashes the link, and not its target. `.`, `..`, `/`, a can, and the home folder or one
@@ -36,6 +38,11 @@
   its times, ACL or attributes. Its owner always has full access. Its group has none if the old group
   can't be kept, or if there was an ACL.
 - Restoring a folder merges it into the one that was rebuilt for it, wherever that is now, and the
-  rebuilt one's permissions stay. In any merge, an entry whose name is taken stays in the trash.
+  rebuilt one's permissions stay. In any merge, an entry whose name is taken stays in the trash, and
+  doesn't hold back the others.
+- Once `--merge` has emptied a folder into another, what was removed from the first belongs in the
+  second, and follows it if it's renamed.
+- If an item's folder and the one above that were separate deletions, and the restore merged both away,
+  the lines for that item and for what was below it are printed last. The moves keep the IDs' order.
 - A damaged record or index is reported with exit code 1, and is left alone. Other items can still be
   listed and restored, but nothing is trashed until a damaged index is removed.

@@ -124,11 +124,21 @@ pub fn Can.take_out(self, from: Str, into: io.Folder, to: Str) {
   @items.rename_new(from, to, durable: false, into: into)
 }
 
-// This file has a line for each folder that has been rebuilt since the can was last empty.
+// This file has a line for each folder that has become a stand-in since the can was last empty.
 const stand_ins = "stand-ins"
 
 pub fn Can.lineages(self) -> Lineages {
   Lineages(@folder.read(stand_ins) catch io.Error { reason: :missing, .. } { [] })
+}
+
+// It's durable when this returns.
+pub fn Can.save_stand_in(self, stand_in: StandIn) {
+  claim never uses files except [io.Folder.append_lines]
+  claim before io.Folder.append_lines(folder, name, _, _) {
+    folder.name == @folder.name and name == stand_ins
+  }
+
+  @folder.append_lines(stand_ins, "{json.encode(stand_in)}\n")
 }
 
 // A folder is rebuilt under this name in the can, and then moved. So it never has its real name
@@ -142,13 +152,9 @@ pub fn Can.rebuild(self, parent: Parent, path: Str) -> StandIn {
     io.Folder.remove_folder_if_empty,
     io.Folder.make_folders,
     io.Folder.rename_new,
-    io.Folder.append_lines,
     file_details.set_metadata,
+    Can.save_stand_in,
   ]
-  claim before io.Folder.append_lines(folder, name, _, _) {
-    folder.name == @folder.name and name == stand_ins
-  }
-
   claim before file_details.set_metadata(_, name, _, _, _, _, _) { name == draft }
 
   _ = @folder.remove_folder_if_empty(draft, durable: false)
@@ -163,7 +169,7 @@ pub fn Can.rebuild(self, parent: Parent, path: Str) -> StandIn {
   file_details.set_metadata(@folder, draft, mode: mode)
   rebuilt = folders.describe(@folder, [draft], parent.name)
   stand_in = StandIn { rebuilt: rebuilt.id, replaces: parent.id }
-  @folder.append_lines(stand_ins, "{json.encode(stand_in)}\n")
+  @save_stand_in(stand_in)
   @folder.rename_new(draft, path, into: @top)
   stand_in
 }

@@ -1,8 +1,9 @@
 // Kills, power cuts, failing disks and races, at each of a command's file operations.
+import io
 import sim
 import tasks
 import server/scenarios { read_file, run_command, write_file }
-import ./machine { can, run_ok, tree }
+import ./machine { can, on_disk, run_ok, tree }
 import ./main
 
 const files: [(Text, Text)] = [("c", "C"), ("d/b", "B"), ("d/e/a", "A"), ("d/e/f", "F")]
@@ -26,22 +27,24 @@ fn expect_each_is_in_one_place() {
   }
 }
 
-fn expect_all_comes_back() {
-  if run_ok("list") != "" { _ = run_ok("restore --tree .") }
+fn expect_all_comes_back(options: Str = "") {
+  if run_ok("list") != "" { _ = run_ok("restore --tree . {options}") }
   expect tree() == "c=C d/ d/b=B d/e/ d/e/a=A d/e/f=F"
   expect run_ok("list") == ""
 }
 
 // Each has the commands that lead up to it. The restores rebuild parents, take part of a folder,
-// and merge the rest.
+// and merge the rest, into those parents or into folders that another program made.
 table Job       | setup: Str                     | command: Str {
   put           | "list"                         | "put d/e/a c d"
   restore_parts | "put d/e/a c d"                | "restore d/e/a d/b"
   restore_all   | "put d/e/a c d; restore d/e/f" | "restore --tree ."
+  merge         | "put d/e/a c d/e d"            | "restore --tree . --merge"
 }
 
 fn Job.prepare(self) {
   for command in @setup.split(';') { _ = run_ok(command) }
+  if self is :merge { on_disk(() => io.make_folders("d/e")) }
 }
 
 test "after a kill or a disk's error, each item is in its place or in the trash" with scenarios {
@@ -57,7 +60,7 @@ test "after a kill or a disk's error, each item is in its place or in the trash"
     }
 
     expect_each_is_in_one_place()
-    expect_all_comes_back()
+    expect_all_comes_back(if job is :merge { "--merge" } else { "" })
   })
 }
 

@@ -501,6 +501,21 @@ test "in a merge, a name that's taken doesn't hold back the others" with scenari
   )
 }
 
+test "in a merge, the newest deletion of a path wins, though it's printed last" with scenarios {
+  with_files([("d/e/a", "old"), ("d/b", "B")], () => {
+    _ = run_ok("put d/b d/e")
+    write_file("d/e/a", "newest")
+    write_file("d/e/f/c", "C")
+    _ = run_ok("put d/e/f/c d/e/f d/e/a d/e d")
+    write_file("d/e/built", "")
+    merged = run_command("restore --tree d --merge")
+    expect merged.stderr == "trash: /here/d/e/a (ID 2) stays in the trash: /here/d/e/a exists\n"
+    expect merged.stdout.replace("restored /here/", "").lines()
+      == ["d", "d/e", "d/b", "d/e/a", "d/e/f", "d/e/f/c"]
+    expect tree("d") == "b=B e/ e/a=newest e/built= e/f/ e/f/c=C"
+  })
+}
+
 test "an item follows its renamed folder into the one that it was merged into" with scenarios {
   with_files([("d/a", "A"), ("d/b", "B")], () => {
     _ = run_ok("put d/a")

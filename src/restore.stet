@@ -4,9 +4,10 @@ import unix { Process }
 import ./atlas { Atlas, Spot }
 import ./cans { Can }
 import ./folders
+import ./lineages { StandIn }
 import ./names { Name }
 import ./pieces { Piece }
-import ./records { Parent }
+import ./records { FolderId, Parent }
 import ./report { Refusal, Report }
 import ./trash { Trash }
 
@@ -21,10 +22,11 @@ pub fn restore(trash: Trash, chosen: [Piece], merges: Bool, edit report: Report)
       can,
       can_at,
       merges,
+      parents: trash.parent_ids(can_at),
       atlas: Atlas(can, trash.lineages[can_at], trash.item_names(can_at)),
     }
 
-    for piece in of_can { restorer.restore(piece, none, edit report) }
+    restorer.restore_all(of_can, edit report)
     can.sync_moves_out(restorer.entered.keys(), restorer.left.keys())
     can.remove_unused_records()
   }
@@ -51,17 +53,39 @@ fn folder_in_can(trash: Trash, piece: Piece) -> Text {
   names.relative(trash.path_in_can(piece)[..piece.inner.size])
 }
 
-// One restore's work in one can. `entered` and `left` have the folders that have yet to be synced,
-// and `stayed` has the pieces that couldn't be restored.
+// One restore's work in one can. `parents` has each folder that was above one of the can's items,
+// `entered` and `left` have the folders that have yet to be synced, and `stayed` has the pieces
+// that couldn't be restored.
 type Restorer {
   trash: read Trash,
   can: read Can,
   can_at: Size,
   merges: Bool,
+  parents: Set<FolderId>,
   atlas: Atlas,
   entered: Set<Text> = Set(),
   left: Set<Text> = Set(),
   stayed: Set<Piece> = Set(),
+  merged_items: Set<FolderId> = Set(),  // the whole deletions that were handed over
+}
+
+// The moves are in the order given, so that the newest deletion of a path gets its name. The lines
+// are too, except that those for an item whose two nearest parents were both merged come last, with
+// those for what was below it.
+fn Restorer.restore_all(edit self, pieces: [Piece], edit report: Report) {
+  var last_lines = List<Text>(), printed_last = Set<FolderId>()
+  for piece in pieces {
+    start = report.lines.size
+    @restore(piece, none, edit report)
+    record = @trash.deletions[piece.deletion].record
+    if record.parents.last_items(2).count(parent => @merged_items.has(parent.id)) == 2
+        or record.parents.any(parent => printed_last.has(parent.id)) {
+      last_lines.append(report.lines.split_off(start))
+      if record.id is some(id) { printed_last.add(id) }
+    }
+  }
+
+  report.lines.append(last_lines)
 }
 
 // `into` is the folder for the piece, if that's known already.
@@ -93,7 +117,7 @@ fn Restorer.bring_back(edit self, piece: Piece, into: Spot?, edit report: Report
   report.lines.push("restored {@shown(path)}")
 }
 
-// Finds the folder that was rebuilt in place of this piece, if there is one outside the trash.
+// Finds the folder that stands in for this piece, if there is one outside the trash.
 fn Restorer.stand_in_for(edit self, piece: Piece) -> Spot? {
   if not @is_folder(piece) { return none }
 
@@ -130,9 +154,25 @@ fn Restorer.merge(edit self, piece: Piece, into: Spot, edit report: Report) {
   }
 
   path = @atlas.path(into)
+  @hand_over(piece, into)
   if @can.drop_if_emptied(@source(piece), names.relative(path)) {
     report.lines.push("restored {@shown(path)}")
   }
+}
+
+// A folder that a merge has emptied is about to be dropped. If items were removed from it earlier,
+// they now belong in the folder that took its entries, so that one becomes its stand-in.
+fn Restorer.hand_over(edit self, piece: Piece, into: Spot) {
+  :folder(heir) = into else panic("a merge is into a folder below the top")
+  own = folders.describe(@can.items, @trash.path_in_can(piece), @trash.name_of(piece)).id
+  kin = @atlas.lineages.kin(own)
+  if kin.has(heir) or not kin.any(id => @parents.has(id)) { return }
+  if not @can.items.list_names(@source(piece)).is_empty() { return }
+
+  stand_in = StandIn { rebuilt: heir, replaces: own }
+  @can.save_stand_in(stand_in)
+  @atlas.lineages.add(stand_in)
+  if piece.inner.is_empty() { @merged_items.add(own) }
 }
 
 // Returns the folder that the piece belongs in. It climbs the piece's old parents until it finds

@@ -5,7 +5,7 @@ import ./folders
 import ./lineages { Lineages }
 import ./names { Name }
 import ./pieces { Piece }
-import ./records { Number, Parent, Record }
+import ./records { FolderId, Number, Parent, Record }
 import ./report { Report }
 import ./tops
 
@@ -111,4 +111,14 @@ pub fn Trash.piece_at(self, can: Size, path: [Name]) -> Piece? {
 // Gives the name that each entry of a can's items/ had.
 pub fn Trash.item_names(self, can: Size) -> Map<Name, Name> {
   Map.of(@deletions.filter(each => each.can == can), each => (each.entry(), each.record.name))
+}
+
+// Identifies each folder that was above one of a can's items.
+pub fn Trash.parent_ids(self, can: Size) -> Set<FolderId> {
+  var ids = Set<FolderId>()
+  for deletion in @deletions {
+    if deletion.can == can { ids.extend(deletion.record.parents.map(parent => parent.id)) }
+  }
+
+  ids
 }

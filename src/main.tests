@@ -566,6 +566,31 @@ test "--tree takes in what was removed from a folder before it moved into the tr
   })
 }
 
+test "--tree takes in what was removed from a folder that it rebuilds in the tree" with scenarios {
+  with_files([("d/a", "A"), ("d/b", "B")], () => {
+    _ = run_ok("put d/a")
+    on_disk(() => io.rename("d", "g"))
+    _ = run_ok("put g/b")
+    on_disk(() => io.remove("g"))
+    expect run_ok("restore --tree g").lines()
+      == ["rebuilt /here/g", "restored /here/g/b", "restored /here/g/a"]
+    expect tree() == "g/ g/a=A g/b=B"
+  })
+}
+
+test "an item doesn't stay if an older one brings its folder back by a free name" with scenarios {
+  with_files([("d/a", "A"), ("d/b", "B")], () => {
+    _ = run_ok("put d/a")
+    on_disk(() => io.rename("d", "g"))
+    _ = run_ok("put g/b")
+    on_disk(() => io.remove("g"))
+    write_file("g", "file")
+    expect run_ok("restore --since 1h").lines()
+      == ["rebuilt /here/d", "restored /here/d/a", "restored /here/d/b"]
+    expect tree() == "d/ d/a=A d/b=B g=file"
+  })
+}
+
 test "permissions that stop one move don't stop the others" with scenarios {
   machine.with_machine(
     main,

@@ -1,0 +1,53 @@
+// Tries every combination of a few deletions, a rename, a folder's fate and a request. Some have no
+// one right tree, but in each a restore has to finish in one run, and overwrite nothing.
+import io
+import server/scenarios { run_command, write_file }
+import ./folders { Births }
+import ./machine { StampedBirths, can, on_disk, run_ok, tree }
+import ./main
+
+fn main_with_births() -> u8 {
+  with Births = StampedBirths {} { main.main() }
+}
+
+type Fate = stays | removed | trashed
+type Occupant = nothing | file | folder
+
+fn play_history() {
+  for command in each("put d/x", "put d/e", "put d; restore d/x").split(';') { _ = run_ok(command) }
+  name = each("d", "g")
+  if name != "d" { on_disk(() => io.rename("d", "g")) }
+  write_file("{name}/e/b", "B")
+  if each(true, false) { _ = run_ok("put {name}/{each("e", "e/b")}") }
+
+  match each(Fate.all) {
+    :stays => return
+    :removed => on_disk(() => io.remove_tree("./{name}"))
+    :trashed => _ = run_ok("put {name}")
+  }
+
+  match each(Occupant.all) {
+    :nothing => {}
+    :file => write_file(name, "new")
+    :folder => write_file("{name}/e/b", "new")
+  }
+}
+
+test "a restore of a tree or a period leaves nothing for a second run" with scenarios {
+  set_time_limit(120s)
+  machine.with_machine(main_with_births, [("d/x", "X"), ("d/y", "Y"), ("d/e/a", "A")], () => {
+    play_history()
+    request = each("--since 1h", "--tree d", "--tree g", "--tree g/e")
+    command = "restore {request} {each("", "--merge")}"
+    before = tree()
+    first = run_command(command)
+    after = (tree(), tree(can))
+    expect before.words().all(entry => after.0.words().has(entry))
+
+    // The period covers all that's in the trash, so it complains just if something is left.
+    if request == "--since 1h" { expect (first.exit_code == 0) == (run_ok("list") == "") }
+
+    expect run_command(command).stdout == ""
+    expect (tree(), tree(can)) == after
+  })
+}

@@ -124,14 +124,17 @@ fn run_restore(paths: [Text], options: Restoring, edit report: Report) {
 
   reach: Reach = if options.tree or has_period { :tree } else { :newest }
   request = Request { paths: paths.map(path => Asked(path)), numbers: options.ids, period, reach }
-  opened = open_trash(request, edit report)
+  var opened = open_trash(request, edit report)
   chosen = choosing.choose(opened, request, edit report)
   if chosen.is_empty() and report.problems.is_empty() {
     fail Refusal { reason: "nothing in the trash was removed in that period" }
   }
 
-  new_path =
-    options.new_path else return restore.restore(opened, chosen, options.merge, edit report)
+  new_path = options.new_path else return match reach {
+    :newest => restore.restore(opened, chosen, options.merge, edit report)
+    :tree => restore.restore_in_rounds(edit opened, request, chosen, options.merge, edit report)
+  }
+
   if chosen.size > 1 {
     fail Refusal { reason: "--as takes one item, but {chosen.size} match" }
   }

@@ -3,6 +3,7 @@ import io
 import unix { Process }
 import ./atlas { Atlas, Spot }
 import ./cans { Can }
+import ./choosing { Request }
 import ./folders
 import ./lineages { StandIn }
 import ./names { Name }
@@ -29,6 +30,36 @@ pub fn restore(trash: Trash, chosen: [Piece], merges: Bool, edit report: Report)
     restorer.restore_all(of_can, edit report)
     can.sync_moves_out(restorer.entered.keys(), restorer.left.keys())
     can.remove_unused_records()
+  }
+}
+
+// Restores what was chosen for a tree or a period. A folder that comes back may give a home to a
+// piece that had to stay, or bring more deletions into the tree. So this chooses and restores
+// again, until a round changes nothing. The problems are those of the round before that one.
+pub fn restore_in_rounds(
+  edit trash: Trash,
+  request: Request,
+  chosen: [Piece],
+  merges: Bool,
+  edit report: Report,
+) {
+  var wanted = copy chosen, printed = report.lines.size
+  first_problem = report.problems.size
+  restore(trash, wanted, merges, edit report)
+  while report.lines.size > printed {
+    printed = report.lines.size
+    trash.reread_lineages()
+    var repeated = Report {}  // What's wrong with the request has been said already.
+    wanted = pieces.in_restoring_order(wanted + choosing.choose(trash, request, edit repeated))
+    wanted.retain(piece => trash.has(piece))
+
+    round_start = report.problems.size
+    restore(trash, wanted, merges, edit report)
+    if report.lines.size > printed {
+      report.problems.remove_range(first_problem, round_start)
+    } else {
+      report.problems.truncate(round_start)
+    }
   }
 }
 

@@ -64,6 +64,9 @@ fn Trash.add(edit self, take can: Can, edit report: Report) {
   @cans.push(can)
 }
 
+// A restore may have added stand-ins. What it moved out is still in `deletions`, and `has` tells.
+pub fn Trash.reread_lineages(edit self) { @lineages = @cans.map(can => can.lineages()) }
+
 pub fn Trash.can_of(self, piece: Piece) -> read Can { @cans[@deletions[piece.deletion].can] }
 
 pub fn Trash.number_of(self, piece: Piece) -> Number { @deletions[piece.deletion].number }

@@ -56,6 +56,22 @@ def test_kills_and_size():
     expect_each_is_in_one_place(paths)
 
 
+def test_one_merge_brings_back_a_large_tree():
+    folders = [f"site/{folder}" for folder in range(500)]
+    paths = [f"{folder}/{file}" for folder in folders for file in "ab"]
+    for path in paths:
+        os.makedirs(os.path.dirname(path), exist_ok=True)
+        with open(path, "w") as file:
+            file.write(path)
+
+    trash("put", *paths[::2], *folders, "site")
+    for folder in folders:
+        os.makedirs(folder)
+    trash("restore", "--tree", "site", "--merge")
+    assert trash("list") == ""
+    expect_each_is_in_one_place(paths)
+
+
 def test_a_rebuilt_folder_does_not_gain_an_acls_mask():
     os.makedirs("shared/part")
     # The owner and user 12345 may do anything, and the group and others may do nothing.
@@ -73,4 +89,5 @@ def test_a_rebuilt_folder_does_not_gain_an_acls_mask():
 
 
 test_kills_and_size()
+test_one_merge_brings_back_a_large_tree()
 test_a_rebuilt_folder_does_not_gain_an_acls_mask()

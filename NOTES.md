@@ -30,7 +30,8 @@
 - A path may be given by its folder's old name or by its new one. The listing shows the old one.
 - `--tree` and a listing also take in what was removed from a folder before it was moved into the tree.
 - A restore of a tree or a period goes round again for whatever the folders that it brought back have
-  made possible. Those lines follow the others. Its problems are those of the last round that did any work.
+  made possible. Those lines follow the others. It reports the problems of the last round that did
+  any work.
 - A parent that's in the trash too is rebuilt by the name, and in the place, that it had when it was
   trashed. One that has left the folder that holds the can counts as gone.
 - If a parent is gone or trashed and another folder has its name, the item goes into that one, unless a

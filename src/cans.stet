@@ -152,9 +152,13 @@ pub fn Can.rebuild(self, parent: Parent, path: Str) -> StandIn {
     io.Folder.remove_folder_if_empty,
     io.Folder.make_folders,
     io.Folder.rename_new,
+    io.Folder.append_lines,
     file_details.set_metadata,
-    Can.save_stand_in,
   ]
+  claim before io.Folder.append_lines(folder, name, _, _) {
+    folder.name == @folder.name and name == stand_ins
+  }
+
   claim before file_details.set_metadata(_, name, _, _, _, _, _) { name == draft }
 
   _ = @folder.remove_folder_if_empty(draft, durable: false)

@@ -15,6 +15,7 @@
 6. I can tell every deletion from the others, and a restore brings back only what I asked for.
 7. One restore of a tree or a period brings back all of it that can come back. Running it again
    straight away brings back nothing more.
+8. A restore never exits with 0 while something that I asked for stays in the trash.
 
 ## Other rules
 - An item follows its renamed folder, even if a new folder has the old name.
@@ -30,8 +31,7 @@
 - A path may be given by its folder's old name or by its new one. The listing shows the old one.
 - `--tree` and a listing also take in what was removed from a folder before it was moved into the tree.
 - A restore of a tree or a period goes round again for whatever the folders that it brought back have
-  made possible. Those lines follow the others. It reports the problems of the last round that did
-  any work.
+  made possible. Those lines follow the others. It reports what's still in the trash at the end.
 - A parent that's in the trash too is rebuilt by the name, and in the place, that it had when it was
   trashed. One that has left the folder that holds the can counts as gone.
 - If a parent is gone or trashed and another folder has its name, the item goes into that one, unless a

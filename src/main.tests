@@ -578,6 +578,20 @@ test "--tree takes in what was removed from a folder that it rebuilds in the tre
   })
 }
 
+test "an item that joins the tree late is reported if it can't come back" with scenarios {
+  with_files([("d/a", "old")], () => {
+    _ = run_ok("put d/a")
+    on_disk(() => io.rename("d", "g"))
+    write_file("g/a", "new")
+    _ = run_ok("put g/a")
+    on_disk(() => io.remove("g"))
+    expect run_command("restore --tree g") == CommandResult {
+      ..refused("/here/d/a (ID 1) stays in the trash: /here/g/a exists"),
+      stdout: "rebuilt /here/g\nrestored /here/g/a\n",
+    }
+  })
+}
+
 test "an item doesn't stay if an older one brings its folder back by a free name" with scenarios {
   with_files([("d/a", "A"), ("d/b", "B")], () => {
     _ = run_ok("put d/a")

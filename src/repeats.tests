@@ -1,5 +1,6 @@
 // Tries every combination of a few deletions, a rename, a folder's fate and a request. Some have no
-// one right tree, but in each a restore has to finish in one run, and overwrite nothing.
+// one right tree, but in each a restore has to finish in one run, overwrite nothing, and exit with
+// 0 just if nothing that was asked for stays in the trash.
 import io
 import server/scenarios { run_command, write_file }
 import ./folders { Births }
@@ -33,19 +34,34 @@ fn play_history() {
   }
 }
 
+// Gives the ID and the path in each row of a listing.
+fn listed(options: Str) -> List<(Text, Text)> {
+  run_command("list {options}").stdout.lines().filter_map(line => {
+    words = line.words().list()
+    if words[0] == "ID" { none } else { (Text(words[0]), Text(words[words.size - 1])) }
+  })
+}
+
 test "a restore of a tree or a period leaves nothing for a second run" with scenarios {
   set_time_limit(120s)
   machine.with_machine(main_with_births, [("d/x", "X"), ("d/y", "Y"), ("d/e/a", "A")], () => {
     play_history()
     request = each("--since 1h", "--tree d", "--tree g", "--tree g/e")
     command = "restore {request} {each("", "--merge")}"
-    before = tree()
+    narrowing = request.trim_prefix("--tree ")
+    (before, asked_at_first) = (tree(), listed(narrowing))
     first = run_command(command)
     after = (tree(), tree(can))
     expect before.words().all(entry => after.0.words().has(entry))
 
     // The period covers all that's in the trash, so it complains just if something is left.
     if request == "--since 1h" { expect (first.exit_code == 0) == (run_ok("list") == "") }
+
+    // The folders that came back may have brought more into the tree. A request that matches
+    // nothing is refused.
+    held = listed("--contents")
+    stays = (asked_at_first + listed(narrowing)).any(row => held.has(row))
+    expect first.exit_code == if stays or asked_at_first.is_empty() { 1 } else { 0 }
 
     expect run_command(command).stdout == ""
     expect (tree(), tree(can)) == after

@@ -35,7 +35,8 @@ pub fn restore(trash: Trash, chosen: [Piece], merges: Bool, edit report: Report)
 
 // Restores what was chosen for a tree or a period. A folder that comes back may give a home to a
 // piece that had to stay, or bring more deletions into the tree. So this chooses and restores
-// again, until a round changes nothing. The problems are those of the round before that one.
+// again, until a round changes nothing. The problems are those of that last round, which has tried
+// all that's left.
 pub fn restore_in_rounds(
   edit trash: Trash,
   request: Request,
@@ -43,23 +44,18 @@ pub fn restore_in_rounds(
   merges: Bool,
   edit report: Report,
 ) {
-  var wanted = copy chosen, printed = report.lines.size
+  var wanted = copy chosen
   first_problem = report.problems.size
-  restore(trash, wanted, merges, edit report)
-  while report.lines.size > printed {
+  loop {
     printed = report.lines.size
+    report.problems.truncate(first_problem)
+    restore(trash, wanted, merges, edit report)
+    if report.lines.size == printed { return }
+
     trash.reread_lineages()
     var repeated = Report {}  // What's wrong with the request has been said already.
     wanted = pieces.in_restoring_order(wanted + choosing.choose(trash, request, edit repeated))
     wanted.retain(piece => trash.has(piece))
-
-    round_start = report.problems.size
-    restore(trash, wanted, merges, edit report)
-    if report.lines.size > printed {
-      report.problems.remove_range(first_problem, round_start)
-    } else {
-      report.problems.truncate(round_start)
-    }
   }
 }
 

@@ -34,6 +34,9 @@
   made possible. Those lines follow the others. It reports what's still in the trash at the end.
 - A parent that's in the trash too is rebuilt by the name, and in the place, that it had when it was
   trashed. One that has left the folder that holds the can counts as gone.
+- A search for a parent passes over what the user may not read, and over what can't even be looked up,
+  such as a dead network mount. After any other error of the disk, a parent that wasn't found isn't
+  rebuilt. The item stays in the trash, and `--as` can still bring it out.
 - If a parent is gone or trashed and another folder has its name, the item goes into that one, unless a
   different user owns it. A link with that name isn't followed, and the item stays in the trash.
 - If a restore can't bring a folder back, what was removed from that folder stays in the trash too.

@@ -1,6 +1,7 @@
 // Finds where a folder is now, by its identity. Linux lets an ordinary user do that only by
 // looking, so the atlas looks where the folder is likeliest to be, and only then searches all of
 // the can's top. It remembers what it has seen, so one restore reads no folder twice.
+import io
 import ./cans { Can }
 import ./folders
 import ./lineages { Lineages }
@@ -24,6 +25,7 @@ pub type Atlas {
   places: Map<FolderId, Place> = Map(),
   listed: Set<Spot> = Set(),
   waiting: Deque<Spot>,
+  failure: io.Error? = none,  // the disk's latest, which may have hidden any folder
 }
 
 pub fn Atlas.new(can: Can, take lineages: Lineages, take item_names: Map<Name, Name>) -> Atlas {
@@ -59,6 +61,7 @@ pub fn Atlas.find(edit self, way: [Parent]) -> Whereabouts {
 
   spots = @seen(kin)
   if spots.first_where(spot => not @trace(spot).0) is some(live) { return :live(live) }
+  if spots.size < kin.size and @failure is some(failure) { fail failure }
   if spots.first() is some(trashed) { :trashed(@trace(trashed).1) } else { :gone }
 }
 
@@ -96,7 +99,12 @@ fn Atlas.list(edit self, spot: Spot) {
 
   (is_trashed, path) = @trace(spot)
   start = if is_trashed { @can.items } else { @can.top }
-  for name in folders.subfolder_names(start, path) { @look(spot, name) }
+  below = folders.subfolder_names(start, path) catch e {
+    @failure = e
+    return
+  }
+
+  for name in below { @look(spot, name) }
 }
 
 // Notes the folder that has this name, if there is one. Call it for whatever has left the trash.
@@ -104,8 +112,12 @@ pub fn Atlas.look(edit self, above: Spot, name: Name) {
   (is_trashed, path) = @trace(above)
   start = if is_trashed { @can.items } else { @can.top }
   own_name = if above is :items { @item_names.get(name) else return } else { name }
-  id = folders.id_on(@can.mount, start, path + [name], own_name) else return
-  _ = @note(id, above, name)
+  found = folders.id_on(@can.mount, start, path + [name], own_name) catch e {
+    @failure = e
+    return
+  }
+
+  if found is some(id) { _ = @note(id, above, name) }
 }
 
 // Notes where a folder is. A known one only moves out of the trash, so the places never form a

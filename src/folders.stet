@@ -68,6 +68,15 @@ pub fn working_folder() -> List<Name> {
   actual else []
 }
 
+// Makes the way to a folder durable, from where it leaves the way to `settled`. A power cut could
+// otherwise lose a folder that was only just made, along with whatever was moved into it.
+pub fn sync_way(path: [Name], settled: [Name]) {
+  for size in 0..path.size {
+    if settled.starts_with(path[..=size]) { continue }
+    io.Folder.open_to_read(path_of(path[..size])).sync() catch io.Error { reason: :denied, .. } {}
+  }
+}
+
 // An entry can only be moved within one of these. The device alone would miss a bind mount, and the
 // mount's number alone would miss a Btrfs subvolume.
 pub data Mount { device: Int, number: Int? }
@@ -125,33 +134,45 @@ pub fn describe_way(start: io.Folder, path: [Name]) -> List<Parent> {
   List.filled_by(path.size, at => describe(start, path[..at + 1], path[at]))
 }
 
-// The rest is for searches. They cross folders that have nothing to do with the item, such as a
-// dead network mount, so they pass over whatever they can't read. At worst, a parent is missed and
-// rebuilt.
+// The rest is for searches. They cross folders that have nothing to do with the item, so they pass
+// over whatever is out of the user's reach or has just gone. But they fail if the item's own disk
+// does, since that could hide the folder that's wanted.
+fn is_out_of_reach(reason: system.FsError) -> Bool {
+  reason is :denied | :missing | :not_folder | :link | :invalid
+}
 
 // Identifies what's at `path` below `start`, if it's a folder on this mount.
 pub fn id_on(mount: Mount, start: io.Folder, path: [Name], name: Name) -> FolderId? {
-  {
-    // Looking first avoids opening another file system, which might be slow or mount itself.
-    stat = try start.stat(names.relative(path))
-    if stat.kind is not :folder or stat.device != mount.device { return none }
-    folder = start.subfolder(names.relative(path))
-    if mount_of(folder) == mount { some(id_of(folder, name)) } else { none }
-  } catch io.Error(_) {
-    none
+  // Looking first avoids opening another file system, which might be slow or mount itself. If even
+  // that fails twice, it's taken for a dead network mount, which mustn't hold up every restore.
+  below = names.relative(path)
+  stat = try (start.stat(below) catch _ {
+    start.stat(below) catch _ { return none }
+  })
+
+  if stat.kind is not :folder or stat.device != mount.device { return none }
+  folder = try open_in_reach(start, path)
+  if mount_of(folder) == mount { some(id_of(folder, name)) } else { none }
+}
+
+fn open_in_reach(start: io.Folder, path: [Name]) -> io.Folder? {
+  some(start.subfolder(names.relative(path))) catch io.Error(e) {
+    if is_out_of_reach(e.reason) { none } else { fail e }
   }
 }
 
 // Lists what may be a folder at `path`, apart from a can, without looking each entry up.
 pub fn subfolder_names(start: io.Folder, path: [Name]) -> List<Name> {
   if not path.is_empty() {
-    return subfolder_names(
-      start.subfolder(names.relative(path)) catch io.Error(_) { return [] },
-      [],
-    )
+    return subfolder_names(open_in_reach(start, path) else return [], [])
   }
 
-  :ok(entries) = FileInfo.read_folder(start.handle) else return []
+  entries = match FileInfo.read_folder(start.handle) {
+    :ok(entries) => entries
+    :failed(reason) if is_out_of_reach(reason) => return []
+    :failed(reason) => fail start.error("", reason)
+  }
+
   can = can_name()
   entries
     .filter_map(entry => if entry.kind is :folder | :unknown {

@@ -48,18 +48,23 @@ pub fn refused(problem: Str) -> CommandResult {
 
 // Describes all that's in a folder, apart from cans, as in "d/ d/file=contents link->target".
 pub fn tree(folder: Str = ".") -> Text {
+  entries(folder).filter(entry => not entry.contains(can)).join(" ")
+}
+
+// Describes in the same way the items of all the cans in the home folder or below it.
+pub fn trashed() -> Text {
+  entries(".").filter_map(entry => Text(try entry.cut_text("{can}/items/").1)).join(" ").trim()
+}
+
+fn entries(folder: Str) -> List<Text> {
   main_host()
     .run_function(
       () => {
-        io
-          .walk(system.any_path(folder), enter: below => not below.ends_with(can))
-          .filter(entry => not entry.name.ends_with(can))
-          .map(entry => match entry.stat.kind {
-            :folder => "{entry.name}/"
-            :link => "{entry.name}->{file_details.link_target(entry.path).utf8_lossy()}"
-            else => "{entry.name}={io.read_text(entry.path)}"
-          })
-          .join(" ")
+        io.walk(system.any_path(folder), enter: _ => true).map(entry => match entry.stat.kind {
+          :folder => "{entry.name}/"
+          :link => "{entry.name}->{file_details.link_target(entry.path).utf8_lossy()}"
+          else => "{entry.name}={io.read_text(entry.path)}"
+        })
       } catch e {
         panic("{e}")
       }

@@ -69,6 +69,7 @@ pub fn restore_as(trash: Trash, piece: Piece, given: Str, edit report: Report) {
 
   can = trash.can_of(piece)
   into = io.Folder.open_to_edit(folders.path_of(folder))
+  folders.sync_way(folder, can.top_path)
   can.take_out(names.relative(trash.path_in_can(piece)), into, name)
   report.lines.push("restored {names.absolute(path)}")
   into.sync()
@@ -93,6 +94,7 @@ type Restorer {
   entered: Set<Text> = Set(),
   left: Set<Text> = Set(),
   stayed: Set<Piece> = Set(),
+  settled: Set<Spot> = Set(),           // the folders whose own subfolders are known to be durable
   merged_items: Set<FolderId> = Set(),  // the whole deletions that were handed over
 }
 
@@ -242,6 +244,10 @@ fn Restorer.enter(edit self, above: Spot, parent: Parent, edit report: Report) -
   if not @can.top.exists(names.relative(path)) {
     @atlas.lineages.add(@can.rebuild(parent, names.relative(path)))
     report.lines.push("rebuilt {@shown(path)}")
+  } else if not @settled.has(above) {
+    // Another program may have only just made it, and a power cut would lose it with the item.
+    @can.top.sync(names.relative(@atlas.path(above)))
+    @settled.add(above)
   }
 
   // In a place such as /tmp, anyone could have taken the name, to be handed the item.

@@ -18,10 +18,20 @@ pub fn top_for(folder: [Name], home: [Name]) -> List<Name> {
     above = folder[..size]
     if (mount_at(above) catch io.Error { reason: :denied, .. } { break }) != mount { break }
     if above == home { return copy home }
-    if FileInfo.check_access(folders.path_of(above), :write) is :done { top = above }
+    if may_write(above) { top = above }
   }
 
   copy top
+}
+
+// A disk's error mustn't count as a refusal. That would make a second can, below the usual one.
+fn may_write(folder: [Name]) -> Bool {
+  path = folders.path_of(folder)
+  match FileInfo.check_access(path, :write) {
+    :done => true
+    :unsupported | :failed(:denied | :read_only) => false
+    :failed(reason) => fail io.error(path, reason)
+  }
 }
 
 fn mount_at(path: [Name]) -> Mount {

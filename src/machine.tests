@@ -41,6 +41,14 @@ pub fn run_ok(arguments: Str) -> Text {
   outcome.stdout
 }
 
+// Gives the ID and the path in each row of a listing.
+pub fn listed(options: Str) -> List<(Text, Text)> {
+  run_command("list {options}").stdout.lines().filter_map(line => {
+    words = line.words().list()
+    if words[0] == "ID" { none } else { (Text(words[0]), Text(words[words.size - 1])) }
+  })
+}
+
 // The result of a command that prints nothing but this problem.
 pub fn refused(problem: Str) -> CommandResult {
   CommandResult { exit_code: 1, stderr: "trash: {problem}\n" }

@@ -4,7 +4,7 @@
 import io
 import server/scenarios { run_command, write_file }
 import ./folders { Births }
-import ./machine { StampedBirths, can, on_disk, run_ok, tree }
+import ./machine { StampedBirths, can, listed, on_disk, run_ok, tree }
 import ./main
 
 fn main_with_births() -> u8 {
@@ -32,14 +32,6 @@ fn play_history() {
     :file => write_file(name, "new")
     :folder => write_file("{name}/e/b", "new")
   }
-}
-
-// Gives the ID and the path in each row of a listing.
-fn listed(options: Str) -> List<(Text, Text)> {
-  run_command("list {options}").stdout.lines().filter_map(line => {
-    words = line.words().list()
-    if words[0] == "ID" { none } else { (Text(words[0]), Text(words[words.size - 1])) }
-  })
 }
 
 test "a restore of a tree or a period leaves nothing for a second run" with scenarios {

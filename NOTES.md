@@ -4,6 +4,11 @@
 - **Should a merge print its lines in the order of the IDs, as every other restore does?** The ticket
   on merges lists `site/css/a.css` (ID 2) after `site/index.html` (ID 1), so they're printed that way,
   by the rule below. Plain order would be simpler: just the loop of `Restorer.restore_all`.
+- **Should every new name of a folder work in a request?** Two kinds don't, and the old path has to be
+  given: the name under which a renamed folder was trashed in its turn (`put d/a; mv d g; put g`, and
+  then `restore g/a`), and that of a renamed stand-in for a folder deep inside an item (`put d;
+  restore d/e/a; mv d/e d/f`, and then `restore d/f/b`, or `--tree d/f`). Items still go to the right
+  place. Finding those names would take a search of the whole can for each path.
 
 ## Rules that must always hold
 1. A restore never overwrites something that has the old name now.
@@ -47,7 +52,10 @@
   rebuilt one's permissions stay. In any merge, an entry whose name is taken stays in the trash, and
   doesn't hold back the others.
 - Once `--merge` has emptied a folder into another, what was removed from the first belongs in the
-  second, and follows it if it's renamed.
+  second, and follows it if it's renamed. So does the rest of a folder that the first stood in for.
+- `--as` can leave a folder and its stand-in both outside the trash. An item then goes into its own
+  folder if that's found as soon as the other is, and otherwise into the other. Once a can is empty,
+  its stand-ins are ordinary folders.
 - If an item's folder and the one above that were separate deletions, and the restore merged both away,
   the lines for that item and for what was below it are printed last. The moves keep the IDs' order.
 - A damaged record or index is reported with exit code 1, and is left alone. Other items can still be

@@ -65,8 +65,13 @@ pub fn Candidates.versions_of(self, path: [Name]) -> List<Piece> {
       lineage = @lineage(can_at, id)
       for old_path in @old_paths.get(lineage) else continue {
         if old_path == path[..can.top_path.size + depth + 1] { continue }
+
+        // Other folders may have had the old path too, even ones inside this one.
         versions = @with_origin(copy old_path + below_top[depth + 1..])
-        found.append(versions.filter(piece => @lineages_of(piece.deletion).has(lineage)))
+        old_depth = old_path.size - can.top_path.size - 1
+        found.append(
+          versions.filter(piece => @lineages_of(piece.deletion).get(old_depth) == lineage)
+        )
       }
     }
   }

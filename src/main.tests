@@ -530,6 +530,17 @@ test "an item follows its renamed folder into the one that it was merged into" w
   })
 }
 
+test "the rest of a folder follows its stand-in into the one that took that" with scenarios {
+  with_files([("d/a", "A"), ("d/b", "B")], () => {
+    for command in ["put d", "restore d/a", "put d"] { _ = run_ok(command) }
+    write_file("d/c", "C")
+    _ = run_ok("restore --id 2 --merge")
+    on_disk(() => io.rename("d", "g"))
+    _ = run_ok("restore --id 1")
+    expect tree() == "g/ g/a=A g/b=B g/c=C"
+  })
+}
+
 test "--as restores one item beside what has its name, and overwrites nothing" with scenarios {
   with_files([("d/a", "old"), ("b", "B")], () => {
     _ = run_ok("put d b")
@@ -553,6 +564,22 @@ test "an item can be asked for by its folder's new name" with scenarios {
     expect run_ok("list g").lines().size == 3
     _ = run_ok("restore g/e/a g/f/b")
     expect tree() == "d/ d/e/ g/ g/e/ g/e/a=A g/f/ g/f/b=B"
+  })
+}
+
+test "a folder's new name doesn't stand for another folder that has its old path" with scenarios {
+  with_files([("d/e/x", "X")], () => {
+    _ = run_ok("put d/e/x")
+    on_disk(() => {
+      io.rename("d/e", "g")
+      io.remove("d")
+      io.rename("g", "d")
+    })
+
+    write_file("d/e/a", "A")
+    _ = run_ok("put d/e/a")
+    expect run_command("restore d/a") == refused("nothing in the trash matches d/a")
+    expect run_ok("restore d/x") == "restored /here/d/x\n"
   })
 }
 

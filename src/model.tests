@@ -101,16 +101,101 @@ pub fn Model.put(edit self, at: Size) {
   @nodes[at].place = :item(id)
 }
 
-// Returns whether it came back.
-pub fn Model.restore(edit self, at: Size, merges: Bool) -> Bool {
-  (@stayed, @had_choice) = (Set(), false)
-  @bring_back(at, none, merges)
-  @forget_stand_ins_if_empty()
-  @id_of(at) == 0
+// `ids` has those that the request's period or its --id leaves in. With no path, it asks for all of
+// them.
+pub data Request { path: List<Text>?, ids: List<Int>, is_tree: Bool }
+
+// The paths that a trashed node goes by: its old one, and the same through each folder that its
+// record names, wherever that or a stand-in is now.
+pub fn Model.aliases(self, at: Size) -> List<List<Text>> {
+  old_path = @path(at)
+  var aliases = [copy old_path].map(path => path)
+  for depth, stop in @way_to(@chain(at)[0]) {
+    for kin in @kin(stop.folder, @live()) { aliases.push(@path(kin) + old_path[depth + 1..]) }
+  }
+
+  aliases
 }
 
-pub fn Model.restore_as(edit self, at: Size, folder: Size, name: Str) -> Bool {
-  @had_choice = false
+// Finds a path, through at most so many links.
+fn Model.look_up(self, path: [Text], links: Int) -> Size? {
+  var here: Size = home
+  for name in path {
+    here = try @child(here, name)
+    if @nodes[here].kind is :link(target) {
+      if links == 0 { return none }
+      here = try @look_up([target], links - 1)
+    }
+  }
+
+  here
+}
+
+// A path stands for itself, and for where the links in its folders lead.
+fn Model.spellings(self, path: [Text]) -> List<List<Text>> {
+  for size in reverse 0..path.size {
+    if @look_up(path[..size], 9) is some(at) { return [@path(at) + path[size..], copy path] }
+  }
+
+  [copy path]
+}
+
+fn Model.tree_of(self, path: [Text], admitted: [Size]) -> List<Size> {
+  var found = admitted.filter(at => @aliases(at).has(path))
+  items = admitted.filter(at => @items().has(at)).sorted_by(at => -@id_of(at))
+  found.append(items.filter(at => @path(at).starts_with(path)))
+  for item in items {
+    in_tree = @live().filter(at => @path(at).starts_with(path))
+      + @trashed().filter(at => found.any(piece => @is_within(at, piece)))
+    if @way_to(item).any(stop => not @kin(stop.folder, in_tree).is_empty()) { found.push(item) }
+  }
+
+  found
+}
+
+// Gives the newest first, and leaves out each node that's inside another.
+fn Model.in_order(self, nodes: [Size]) -> List<Size> {
+  @trashed()
+    .filter(at => nodes.has(at) and @chain(at).count(each => nodes.has(each)) == 1)
+    .sorted_by(at => @path(at))
+    .sorted_by(at => -@id_of(at))
+}
+
+pub fn Model.asked_for(self, request: Request) -> List<Size> {
+  admitted = @trashed().filter(at => request.ids.has(@id_of(at)))
+  paths = @spellings(request.path else return @in_order(admitted))
+  if request.is_tree {
+    return @in_order(paths.flat_map(path => @tree_of(path, admitted)))
+  }
+
+  // One deletion may have a version for each spelling or alias, and then there are several.
+  versions = admitted.filter(at => paths.any(path => @aliases(at).has(path)))
+  versions.filter(at => versions.all(other => @id_of(other) <= @id_of(at)))
+}
+
+fn Model.choose(edit self, request: Request) -> List<Size> {
+  asked = @asked_for(request)
+  @had_choice = not request.is_tree and asked.size > 1
+  if @had_choice { [asked[0]] } else { asked }
+}
+
+// Returns whether something was asked for, and all of it came back.
+pub fn Model.restore(edit self, request: Request, merges: Bool) -> Bool {
+  var wanted = @choose(request)
+  loop {
+    before = copy @nodes
+    @stayed = Set()
+    for at in @in_order(wanted) { @bring_back(at, none, merges) }
+    @forget_stand_ins_if_empty()
+    if not request.is_tree or @nodes == before { break }
+    wanted.append(@asked_for(request))
+  }
+
+  not wanted.is_empty() and @in_order(wanted).is_empty()
+}
+
+pub fn Model.restore_as(edit self, request: Request, folder: Size, name: Str) -> Bool {
+  [at] = @choose(request) else return false
   if @child(folder, name) is not none { return false }
   @move(at, folder, name)
   @forget_stand_ins_if_empty()

@@ -190,12 +190,13 @@ fn Restorer.merge(edit self, piece: Piece, into: Spot, edit report: Report) {
 }
 
 // A folder that a merge has emptied is about to be dropped. If items were removed from it earlier,
-// they now belong in the folder that took its entries, so that one becomes its stand-in.
+// or it has kin, they now belong in the folder that took its entries, so that one becomes its
+// stand-in.
 fn Restorer.hand_over(edit self, piece: Piece, into: Spot) {
   :folder(heir) = into else panic("a merge is into a folder below the top")
   own = folders.describe(@can.items, @trash.path_in_can(piece), @trash.name_of(piece)).id
   kin = @atlas.lineages.kin(own)
-  if kin.has(heir) or not kin.any(id => @parents.has(id)) { return }
+  if kin.has(heir) or (kin.size == 1 and not @parents.has(own)) { return }
   if not @can.items.list_names(@source(piece)).is_empty() { return }
 
   stand_in = StandIn { rebuilt: heir, replaces: own }

@@ -1,9 +1,9 @@
 // Works out which pieces of the trash a command line asks for.
-import ./candidates { Candidates }
+import ./candidates { Candidates, had_path, has_new_path, has_version, lacks, may_hold, was_below }
 import ./folders
 import ./names { Name }
 import ./periods { Period }
-import ./pieces { Piece }
+import ./pieces { Piece, brings_back }
 import ./records { Number }
 import ./report { Report }
 import ./trash { Deletion, Trash }
@@ -32,6 +32,58 @@ spec fn is_asked_for(deletion: Deletion, request: Request) -> Bool {
     and (request.numbers.size == 0 or any number in request.numbers { number == deletion.number })
 }
 
+// Whether the piece had the path, or has it now through a renamed folder, and no deletion that's
+// newer and was asked for still holds something that had it.
+spec fn is_newest(trash: Trash, request: Request, asked: Asked, piece: Piece) -> Bool {
+  (any path in asked.spellings {
+    had_path(trash, piece, path) or has_new_path(trash, piece, path)
+  })
+    and every path in asked.spellings {
+      every at, deletion in trash.deletions {
+        if at < piece.deletion and is_asked_for(deletion, request) and may_hold(trash, at, path) {
+          lacks(trash, at, path)
+        }
+      }
+    }
+}
+
+// No deletion that was asked for still holds something that had the path.
+spec fn has_no_version(trash: Trash, request: Request, asked: Asked) -> Bool {
+  every path in asked.spellings {
+    every at, deletion in trash.deletions {
+      if is_asked_for(deletion, request) and may_hold(trash, at, path) { lacks(trash, at, path) }
+    }
+  }
+}
+
+spec fn is_covered(chosen: [Piece], wanted: Piece) -> Bool {
+  any piece in chosen { brings_back(piece, wanted) }
+}
+
+// Whether `chosen` has each item that was at or below the path, and that part of each item above
+// it.
+spec fn has_whole_tree(trash: Trash, request: Request, path: [Name], chosen: [Piece]) -> Bool {
+  every at, deletion in trash.deletions {
+    if is_asked_for(deletion, request) {
+      (if was_below(trash, Piece { deletion: at }, path) {
+        is_covered(chosen, Piece { deletion: at })
+      } else {
+        true
+      })
+        and if may_hold(trash, at, path) {
+          lacks(trash, at, path) or any part: Piece {
+            part.deletion == at and had_path(trash, part, path) and is_covered(chosen, part)
+          }
+        }
+    }
+  }
+}
+
+// `Candidates.tree_of` has the claims on what a tree may take in.
+spec fn is_in_tree(asked: Asked, piece: Piece) -> Bool {
+  any Candidates.tree_of(_, path) returned tree { asked.spellings.has(path) and tree.has(piece) }
+}
+
 // Returns the pieces in the order to restore them. With no paths, that's all that it admits.
 pub fn choose(trash: Trash, request: Request, edit report: Report) -> List<Piece> {
   // Nothing is chosen from outside the period, or with another ID than those that were given.
@@ -48,6 +100,32 @@ pub fn choose(trash: Trash, request: Request, edit report: Report) -> List<Piece
       if is_asked_for(deletion, request) {
         any piece in result { piece.deletion == at and piece.inner.is_empty() }
       }
+    }
+  }
+
+  // A path chooses its newest version if it has any, and nothing else.
+  claim if succeeds and request.reach is :newest and not request.paths.is_empty() {
+    result.size <= request.paths.size
+      and (every piece in result {
+        any asked in request.paths { is_newest(trash, request, asked, piece) }
+      })
+      and every asked in request.paths {
+        has_no_version(trash, request, asked) or any piece: Piece {
+          is_newest(trash, request, asked, piece) and is_covered(result, piece)
+        }
+      }
+  }
+
+  // A tree chooses all that was at or below its path, and nothing from outside the tree.
+  claim if succeeds and request.reach is :tree {
+    every asked in request.paths {
+      every path in asked.spellings { has_whole_tree(trash, request, path, result) }
+    }
+  }
+
+  claim if succeeds and request.reach is :tree and not request.paths.is_empty() {
+    every piece in result {
+      any asked in request.paths { is_in_tree(asked, piece) }
     }
   }
 
@@ -73,29 +151,144 @@ pub fn choose(trash: Trash, request: Request, edit report: Report) -> List<Piece
   }
 
   candidates = Candidates(trash, admitted)
-  var chosen = List<Piece>()
-  for Asked { given, spellings } in request.paths {
-    invariant every piece in chosen { admitted.has(piece.deletion) }
+  pieces.in_restoring_order(match request.reach {
+    :newest => choose_newest(candidates, request, edit report)
+    :tree => choose_trees(candidates, request, edit report)
+  })
+}
 
-    if request.reach is :newest {
-      var versions = List<Piece>()
-      for path in spellings { versions.append(candidates.versions_of(path)) }
-      if versions.min_by(piece => piece.deletion) is some(newest) {
-        chosen.push(newest)
-        continue
+spec fn has_just_what_is_asked_for(candidates: Candidates, request: Request) -> Bool {
+  every at, deletion in candidates.trash.deletions {
+    candidates.all.has(at) == is_asked_for(deletion, request)
+  }
+}
+
+fn choose_newest(candidates: Candidates, request: Request, edit report: Report) -> List<Piece> {
+  proved require has_just_what_is_asked_for(candidates, request)
+  spec trash = candidates.trash
+  claim if succeeds {
+    result.size <= request.paths.size
+      and (every piece in result {
+        candidates.all.has(piece.deletion)
+          and any asked in request.paths { is_newest(trash, request, asked, piece) }
+      })
+      and every asked in request.paths {
+        has_no_version(trash, request, asked)
+          or any piece in result { is_newest(trash, request, asked, piece) }
       }
+  }
+
+  var chosen = List<Piece>()
+  for done, asked in request.paths {
+    invariant chosen.size <= done
+    invariant every piece in chosen {
+      candidates.all.has(piece.deletion)
+        and any each in request.paths { is_newest(trash, request, each, piece) }
     }
 
-    var tree = List<Piece>()
-    for path in spellings { tree.append(candidates.tree_of(path)) }
-    if tree.is_empty() {
-      report.problems.push("nothing in the trash matches {given}")
-    } else if request.reach is :newest {
-      report.problems.push("{given} isn't in the trash, but --tree restores what was below it")
+    invariant every each in request.paths[..done] {
+      has_no_version(trash, request, each)
+        or any piece in chosen { is_newest(trash, request, each, piece) }
+    }
+
+    if newest_of(candidates, request, asked) is some(newest) {
+      chosen.push(newest)
+    } else if tree_of(candidates, request, asked).is_empty() {
+      report.problems.push(no_match(asked))
     } else {
-      chosen.append(tree)
+      report.problems.push(
+        "{asked.given} isn't in the trash, but --tree restores what was below it"
+      )
     }
   }
 
-  pieces.in_restoring_order(chosen)
+  chosen
 }
+
+fn newest_of(candidates: Candidates, request: Request, asked: Asked) -> Piece? {
+  proved require has_just_what_is_asked_for(candidates, request)
+  spec trash = candidates.trash
+  claim if succeeds {
+    if result is some(piece) {
+      candidates.all.has(piece.deletion) and is_newest(trash, request, asked, piece)
+    } else {
+      has_no_version(trash, request, asked)
+    }
+  }
+
+  var versions = List<Piece>()
+  for done, path in asked.spellings {
+    invariant every piece in versions {
+      candidates.all.has(piece.deletion) and any each in asked.spellings {
+        had_path(trash, piece, each) or has_new_path(trash, piece, each)
+      }
+    }
+
+    invariant every each in asked.spellings[..done] {
+      every at in candidates.all {
+        if may_hold(trash, at, each) {
+          lacks(trash, at, each) or any piece in versions { piece.deletion == at }
+        }
+      }
+    }
+
+    versions.append(candidates.versions_of(path))
+  }
+
+  versions.min_by(piece => piece.deletion)
+}
+
+fn choose_trees(candidates: Candidates, request: Request, edit report: Report) -> List<Piece> {
+  proved require has_just_what_is_asked_for(candidates, request)
+  spec trash = candidates.trash
+  claim if succeeds {
+    (every piece in result {
+      candidates.all.has(piece.deletion) and any asked in request.paths { is_in_tree(asked, piece) }
+    })
+      and every asked in request.paths {
+        every path in asked.spellings { has_whole_tree(trash, request, path, result) }
+      }
+  }
+
+  var chosen = List<Piece>()
+  for done, asked in request.paths {
+    invariant every piece in chosen {
+      candidates.all.has(piece.deletion) and any each in request.paths { is_in_tree(each, piece) }
+    }
+
+    invariant every each in request.paths[..done] {
+      every path in each.spellings { has_whole_tree(trash, request, path, chosen) }
+    }
+
+    tree = tree_of(candidates, request, asked)
+    if tree.is_empty() { report.problems.push(no_match(asked)) }
+    chosen.append(tree)
+  }
+
+  chosen
+}
+
+fn tree_of(candidates: Candidates, request: Request, asked: Asked) -> List<Piece> {
+  proved require has_just_what_is_asked_for(candidates, request)
+  spec trash = candidates.trash
+  claim if succeeds {
+    (every piece in result {
+      candidates.all.has(piece.deletion) and is_in_tree(asked, piece)
+    }) and every path in asked.spellings { has_whole_tree(trash, request, path, result) }
+  }
+
+  var tree = List<Piece>()
+  for done, path in asked.spellings {
+    invariant every piece in tree {
+      candidates.all.has(piece.deletion) and is_in_tree(asked, piece)
+    }
+
+    invariant every each in asked.spellings[..done] { has_whole_tree(trash, request, each, tree) }
+
+    tree.append(candidates.tree_of(path))
+  }
+
+  tree
+}
+
+fn no_match(asked: Asked) -> Text { "nothing in the trash matches {asked.given}" }

@@ -10,13 +10,14 @@ fn Piece.covers(self, other: Piece) -> Bool {
   @deletion == other.deletion and other.inner.starts_with(@inner)
 }
 
-spec fn brings_back(moved: Piece, wanted: Piece) -> Bool {
+pub spec fn brings_back(moved: Piece, wanted: Piece) -> Bool {
   moved.deletion == wanted.deletion and wanted.inner.starts_with(moved.inner)
 }
 
 // Puts the newest first, and leaves out each piece that's in another. That order undoes the
 // deletions in reverse, so a folder is back before the entries that were removed from it earlier.
 pub fn in_restoring_order(pieces: [Piece]) -> List<Piece> {
+  claim result.size <= pieces.size
   claim every piece in result { pieces.has(piece) }
   claim every piece in pieces {
     any kept in result { brings_back(kept, piece) }

@@ -109,6 +109,15 @@ pub fn Can.save_records(self, numbered: [(Number, Record)]) {
 
 // Moves an item in. A link is moved as it is, and isn't followed.
 pub fn Can.take_in(self, number: Number, record: Record) {
+  claim never uses files except [io.Folder.rename_new]
+  claim before io.Folder.rename_new(folder, from, to, _, into) {
+    folder.name == @top.name
+      and from == names.relative(record.path())
+      and into is some(items)
+      and items.name == @items.name
+      and to == "{number}"
+  }
+
   @top.rename_new(names.relative(record.path()), "{number}", durable: false, into: @items)
 }
 

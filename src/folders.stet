@@ -131,6 +131,8 @@ pub fn describe(start: io.Folder, path: [Name], name: Name) -> Parent {
 
 // Describes each folder on the way down `path`, which begins below `start`.
 pub fn describe_way(start: io.Folder, path: [Name]) -> List<Parent> {
+  claim if succeeds { result.map(parent => parent.name) == path }
+
   List.filled_by(path.size, at => describe(start, path[..at + 1], path[at]))
 }
 

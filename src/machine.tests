@@ -56,7 +56,7 @@ pub fn refused(problem: Str) -> CommandResult {
 
 // Describes all that's in a folder, apart from cans, as in "d/ d/file=contents link->target".
 pub fn tree(folder: Str = ".") -> Text {
-  entries(folder).filter(entry => not entry.contains(can)).join(" ")
+  entries(folder).filter(entry => not entry.cut('>').0.contains(can)).join(" ")
 }
 
 // Describes in the same way the items of all the cans in the home folder or below it.

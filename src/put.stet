@@ -12,10 +12,27 @@ import ./tops
 // will have.
 data Target { given: Text, top: List<Name>, record: Record }
 
+// Whether `path` is the very entry that the operand names. Only its folder has been resolved, so if
+// it's a link, this is the link and not its target.
+spec fn is_named_by(given: Str, path: [Name]) -> Bool {
+  names.split_last(given) is some((folder, last))
+    and any folders.resolve(text) returned resolved { text == folder and path == resolved + [last] }
+}
+
 pub fn put(operands: [Text], edit report: Report) {
+  // Nothing is moved but what an operand names, and its record has that path.
+  claim never uses io.Folder.rename_new except [cans.Can.take_in]
+  claim before cans.Can.take_in(can, _, record) {
+    any given in operands { is_named_by(given, can.top_path + record.path()) }
+  }
+
   home = folders.home()
   var targets = List<Target>()
   for given in operands {
+    invariant every target in targets {
+      any each in operands { is_named_by(each, target.top + target.record.path()) }
+    }
+
     targets.push(examine(given, home) catch e {
       report.problems.push(cant_trash(given, match e {
         io.Error(error) => "{error.reason}"
@@ -29,6 +46,11 @@ pub fn put(operands: [Text], edit report: Report) {
   if targets.is_empty() { return }
   _ = cans.create(home)  // It holds the index.
   for top, of_top in targets.group_by(target => target.top) {
+    prove every target in of_top { target.top == top and targets.has(target) }
+    prove every target in of_top {
+      any given in operands { is_named_by(given, top + target.record.path()) }
+    }
+
     put_in(top, home, of_top, edit report) catch e {
       report.problems.push("can't use the trash in {names.absolute(top)}: {e}")
     }
@@ -38,6 +60,8 @@ pub fn put(operands: [Text], edit report: Report) {
 fn cant_trash(given: Str, reason: Str) -> Text { "can't trash {given}: {reason}" }
 
 fn examine(given: Str, home: [Name]) -> Target {
+  claim if succeeds { is_named_by(given, result.top + result.record.path()) }
+
   (folder_text, name) = names.split_last(given)
     else fail Refusal { reason: "give its name, and not ., .. or /" }
 
@@ -67,6 +91,10 @@ fn put_in(top: [Name], home: [Name], targets: [Target], edit report: Report) {
     any cans.Can.save_records(saver, saved) returned _ {
       saver.identity == can.identity and saved.has((number, record))
     }
+  }
+
+  claim before cans.Can.take_in(can, _, record) {
+    can.top_path == top and any target in targets { target.record == record }
   }
 
   can = cans.create(top)

@@ -12,6 +12,8 @@ import ./report { Report }
 // folder if it's above on the same mount, and otherwise the highest folder there that the user may
 // write. Whoever may remove an entry may write its folder, so there always is one.
 pub fn top_for(folder: [Name], home: [Name]) -> List<Name> {
+  claim if succeeds { folder.starts_with(result) }
+
   mount = mount_at(folder)
   var top = folder
   for size in reverse 0..=folder.size {

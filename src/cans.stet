@@ -99,6 +99,20 @@ pub fn Can.save_records(self, numbered: [(Number, Record)]) {
     }
   }
 
+  // Once all are written, each is synced, and so is their folder.
+  claim before io.Folder.save_new(_, _, _, _, _) {
+    not io.Folder.sync_all called and not io.Folder.sync called
+  }
+
+  claim if succeeds {
+    (any io.Folder.sync_all(folder, synced) returned _ {
+      folder.name == @records.name and every (number, _) in numbered { synced.has("{number}") }
+    })
+      and any io.Folder.sync(folder, path) returned _ {
+        folder.name == @records.name and path == ""
+      }
+  }
+
   for (number, record) in numbered {
     @records.save_new("{number}", json.encode(record), mode: 0o600, durable: false)
   }

@@ -7,7 +7,7 @@ import ./choosing { Request }
 import ./folders
 import ./lineages { StandIn }
 import ./names { Name }
-import ./pieces { Piece }
+import ./pieces { Piece, brings_back }
 import ./records { FolderId, Parent }
 import ./report { Refusal, Report }
 import ./trash { Trash }
@@ -16,6 +16,12 @@ import ./trash { Trash }
 // `merges`, a folder may be merged into any folder that has its name, and not only into its
 // stand-in.
 pub fn restore(trash: Trash, chosen: [Piece], merges: Bool, edit report: Report) {
+  // Nothing leaves the trash but the pieces, or what's inside them.
+  claim never uses cans.Can.take_out except [Restorer.move_out]
+  claim before Restorer.move_out(_, moved, _) {
+    any piece in chosen { brings_back(piece, moved) }
+  }
+
   for can_at, of_can in chosen.group_by(piece => trash.deletions[piece.deletion].can) {
     can = trash.cans[can_at]
     var restorer = Restorer {
@@ -119,6 +125,8 @@ fn Restorer.restore_all(edit self, pieces: [Piece], edit report: Report) {
 
 // `into` is the folder for the piece, if that's known already.
 fn Restorer.restore(edit self, piece: Piece, into: Spot?, edit report: Report) {
+  claim before Restorer.move_out(_, moved, _) { brings_back(piece, moved) }
+
   @bring_back(piece, into, edit report) catch e {
     @stayed.add(piece)
     shown = names.absolute(@trash.origin_of(piece))
@@ -127,16 +135,14 @@ fn Restorer.restore(edit self, piece: Piece, into: Spot?, edit report: Report) {
 }
 
 fn Restorer.bring_back(edit self, piece: Piece, into: Spot?, edit report: Report) {
+  claim before Restorer.move_out(_, moved, _) { brings_back(piece, moved) }
+
   if @stand_in_for(piece) is some(stand_in) { return @merge(piece, stand_in, edit report) }
 
   folder = into else @reach_parent(piece, edit report)
   name = @trash.name_of(piece)
   path = @atlas.path(folder) + [name]
-  @can.take_out(
-    @source(piece),
-    @can.top,
-    names.relative(path),
-  ) catch io.Error { reason: :exists, .. } {
+  @move_out(piece, path) catch io.Error { reason: :exists, .. } {
     return @meet_occupant(piece, folder, path, edit report)
   }
 
@@ -144,6 +150,14 @@ fn Restorer.bring_back(edit self, piece: Piece, into: Spot?, edit report: Report
   @entered.add(names.relative(@atlas.path(folder)))
   @left.add(folder_in_can(@trash, piece))
   report.lines.push("restored {@shown(path)}")
+}
+
+fn Restorer.move_out(self, piece: Piece, path: [Name]) {
+  claim before cans.Can.take_out(_, from, _, _) {
+    from == names.relative(@trash.path_in_can(piece))
+  }
+
+  @can.take_out(@source(piece), @can.top, names.relative(path))
 }
 
 // Finds the folder that stands in for this piece, if there is one outside the trash.
@@ -164,6 +178,8 @@ fn Restorer.meet_occupant(
   path: [Name],
   edit report: Report,
 ) {
+  claim before Restorer.move_out(_, moved, _) { brings_back(piece, moved) }
+
   if not @is_folder(piece) or @can.top.stat(names.relative(path))?.kind != :folder {
     fail Refusal { reason: "{@shown(path)} exists" }
   }
@@ -178,6 +194,8 @@ fn Restorer.meet_occupant(
 
 // Restores a trashed folder's entries one by one, into a folder that's already there.
 fn Restorer.merge(edit self, piece: Piece, into: Spot, edit report: Report) {
+  claim before Restorer.move_out(_, moved, _) { brings_back(piece, moved) }
+
   for name in @can.items.list_names(@source(piece)) {
     @restore(Piece { ..piece, inner: copy piece.inner + [name] }, into, edit report)
   }

@@ -28,6 +28,12 @@ pub type Trash {
 // Opens the cans in the index, and any above the working folder or the paths in `near`. A can that
 // can't be opened, or an item whose record can't be read, is reported and doesn't hide the others.
 pub fn open(near: [List<Name>], edit report: Report) -> Trash {
+  claim if succeeds {
+    every at in 1..result.deletions.size {
+      result.deletions[at - 1].number >= result.deletions[at].number
+    }
+  }
+
   var found = List<Can>()
   for top in tops.possible(folders.home(), near + [folders.working_folder()], edit report) {
     can = cans.open(top) catch e {

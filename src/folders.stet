@@ -153,12 +153,10 @@ pub fn id_on(mount: Mount, start: io.Folder, path: [Name], name: Name) -> Folder
   })
 
   if stat.kind is not :folder or stat.device != mount.device { return none }
-  folder = try open_in_reach(start, path)
-  if mount_of(folder) == mount { some(id_of(folder, name)) } else { none }
-}
-
-fn open_in_reach(start: io.Folder, path: [Name]) -> io.Folder? {
-  some(start.subfolder(names.relative(path))) catch io.Error(e) {
+  {
+    folder = start.subfolder(below)
+    if mount_of(folder) == mount { some(id_of(folder, name)) } else { none }
+  } catch io.Error(e) {
     if is_out_of_reach(e.reason) { none } else { fail e }
   }
 }
@@ -166,7 +164,11 @@ fn open_in_reach(start: io.Folder, path: [Name]) -> io.Folder? {
 // Lists what may be a folder at `path`, apart from a can, without looking each entry up.
 pub fn subfolder_names(start: io.Folder, path: [Name]) -> List<Name> {
   if not path.is_empty() {
-    return subfolder_names(open_in_reach(start, path) else return [], [])
+    folder = start.subfolder(names.relative(path)) catch io.Error(e) {
+      if is_out_of_reach(e.reason) { return [] } else { fail e }
+    }
+
+    return subfolder_names(folder, [])
   }
 
   entries = match FileInfo.read_folder(start.handle) {

@@ -1,6 +1,8 @@
 // These tests run the real main on a simulated machine.
 import file_details
 import io
+import system
+import unix { FakeProcess, Process }
 import server/scenarios {
   CommandResult, main_host, move_clock, read_file, run_command, wait, write_file,
 }
@@ -184,6 +186,40 @@ test "parents that are gone are rebuilt, with their permissions" with scenarios 
   })
 }
 
+fn main_as_user_5() -> u8 {
+  with Process = FakeProcess { own_user: 5, own_group: 5 } { main() }
+}
+
+test "a rebuilt folder gives its group nothing if that isn't the old group" with scenarios {
+  machine.with_machine(main_as_user_5, [("d/a", "A")], () => {
+    on_disk(() => {
+      for path in [".", "d", "d/a"] { file_details.chown(system.any_path(path), 5, 7) }
+      file_details.chmod("d", 0o2775)
+    })
+
+    main_host().edit_disk(disk => { (disk.user, disk.group) = (5, 5) })
+    _ = run_ok("put d/a")
+    on_disk(() => io.remove("d"))
+    _ = run_ok("restore d/a")
+    on_disk(() => {
+      expect file_details.metadata("d", false) is some(d) and d.mode == 0o705 and d.group == 5
+    })
+  })
+}
+
+test "a search for a parent passes over a folder that can't be read" with scenarios {
+  with_files([("d/a", "A"), ("private/b", "B")], () => {
+    _ = run_ok("put d/a")
+    mode = each(0o000, 0o300, 0o600)
+    on_disk(() => {
+      io.remove("d")
+      file_details.chmod("private", mode)
+    })
+
+    expect run_ok("restore --tree d") == "rebuilt /here/d\nrestored /here/d/a\n"
+  })
+}
+
 test "only a folder that can be trusted takes the place of a parent" with scenarios {
   with_files([("d/a", "A"), ("other/b", "B")], () => {
     _ = run_ok("put d/a")
@@ -343,6 +379,15 @@ test "a damaged index isn't overwritten, and doesn't stop a restore" with scenar
     expect run_command("put b").stderr.contains("index.json is damaged")
     expect run_command("restore a").stdout == "restored /here/a\n"
     expect tree() == "a=A b=B" and read_file("{can}/index.json") == "torn"
+  })
+}
+
+test "once the index is lost, a new ID is still above those in the can" with scenarios {
+  with_files([("a", "A"), ("b", "B")], () => {
+    _ = run_ok("put a")
+    scenarios.remove_file("{can}/index.json")
+    _ = run_ok("put b")
+    expect machine.listed("") == [("1", "/here/a"), ("2", "/here/b")]
   })
 }
 
@@ -552,6 +597,22 @@ test "--as restores one item beside what has its name, and overwrites nothing" w
 
     expect run_ok("restore d/a --as d/a.old") == "restored /here/d/a.old\n"
     expect tree() == "d/ d/a=new d/a.old=old"
+  })
+}
+
+test "after --as, an item goes into its own folder and not the stand-in beside it" with scenarios {
+  with_files([("d/a", "A"), ("d/b", "B"), ("d/c", "C")], () => {
+    for command in [
+      "put d/a d",
+      "restore d/b",
+      "put d/b",
+      "restore --id 2 --as g",
+      "restore d/a d/b",
+    ] {
+      _ = run_ok(command)
+    }
+
+    expect tree() == "d/ d/b=B g/ g/a=A g/c=C"
   })
 }
 

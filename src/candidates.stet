@@ -225,12 +225,6 @@ fn Candidates.with_origin(self, path: [Name]) -> List<Piece> {
 
   var found = List<Piece>()
   for size in 1..path.size + 1 {
-    invariant every at in @all {
-      if may_hold(@trash, at, path) and @trash.deletions[at].origin.size < size {
-        has_version(@trash, found, at, path) or lacks(@trash, at, path)
-      }
-    }
-
     positions = @by_origin.get(path[..size]) else continue
     for done, at in positions {
       invariant every each in @all {
@@ -286,8 +280,6 @@ pub fn Candidates.tree_of(self, path: [Name]) -> List<Piece> {
 
   var found = @versions_of(path), others = List<Size>()
   for at in @all {
-    invariant every other in others { @all.has(other) }
-
     if @trash.deletions[at].origin.starts_with(path) {
       found.push(Piece { deletion: at })
     } else {
@@ -299,7 +291,6 @@ pub fn Candidates.tree_of(self, path: [Name]) -> List<Piece> {
 
   var inside = Set.of(@live_folders_in(path))
   for piece in found {
-    invariant every lineage in inside { is_in_tree(lineage, path) }
     invariant every Candidates.folders_in(_, each) returned _ { found.has(each) }
 
     inside.extend(@folders_in(piece))

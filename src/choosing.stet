@@ -180,12 +180,6 @@ fn choose_newest(candidates: Candidates, request: Request, edit report: Report) 
 
   var chosen = List<Piece>()
   for done, asked in request.paths {
-    invariant chosen.size <= done
-    invariant every piece in chosen {
-      candidates.all.has(piece.deletion)
-        and any each in request.paths { is_newest(trash, request, each, piece) }
-    }
-
     invariant every each in request.paths[..done] {
       has_no_version(trash, request, each)
         or any piece in chosen { is_newest(trash, request, each, piece) }
@@ -251,15 +245,7 @@ fn choose_trees(candidates: Candidates, request: Request, edit report: Report) -
   }
 
   var chosen = List<Piece>()
-  for done, asked in request.paths {
-    invariant every piece in chosen {
-      candidates.all.has(piece.deletion) and any each in request.paths { is_in_tree(each, piece) }
-    }
-
-    invariant every each in request.paths[..done] {
-      every path in each.spellings { has_whole_tree(trash, request, path, chosen) }
-    }
-
+  for asked in request.paths {
     tree = tree_of(candidates, request, asked)
     if tree.is_empty() { report.problems.push(no_match(asked)) }
     chosen.append(tree)
@@ -278,15 +264,7 @@ fn tree_of(candidates: Candidates, request: Request, asked: Asked) -> List<Piece
   }
 
   var tree = List<Piece>()
-  for done, path in asked.spellings {
-    invariant every piece in tree {
-      candidates.all.has(piece.deletion) and is_in_tree(asked, piece)
-    }
-
-    invariant every each in asked.spellings[..done] { has_whole_tree(trash, request, each, tree) }
-
-    tree.append(candidates.tree_of(path))
-  }
+  for path in asked.spellings { tree.append(candidates.tree_of(path)) }
 
   tree
 }

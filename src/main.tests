@@ -654,6 +654,16 @@ test "--tree takes in what was removed from a folder before it moved into the tr
   })
 }
 
+test "an item that joins a tree brings in what was removed from its own folders" with scenarios {
+  with_files([("f/a", "A"), ("d/e/b", "B"), ("g/c", "C")], () => {
+    _ = run_ok("put f/a")
+    on_disk(() => io.rename("f", "d/e/f"))
+    _ = run_ok("put d/e")
+    on_disk(() => io.rename("d", "g/d"))
+    expect machine.listed("g") == [("1", "/here/f/a"), ("2", "/here/d/e")]
+  })
+}
+
 test "--tree takes in what was removed from a folder that it rebuilds in the tree" with scenarios {
   with_files([("d/a", "A"), ("d/b", "B")], () => {
     _ = run_ok("put d/a")

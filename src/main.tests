@@ -616,6 +616,32 @@ test "after --as, an item goes into its own folder and not the stand-in beside i
   })
 }
 
+test "a folder that comes back beside its stand-in is a folder of its own" with scenarios {
+  with_files([("d/a", "A"), ("d/b", "B"), ("unrelated", "")], () => {
+    for command in ["put unrelated d", "restore d/a", "restore d --as g"] { _ = run_ok(command) }
+    write_file("g/a", "other")
+    name = each("d", "g")
+    _ = run_ok("put {name}")
+    expect run_ok("restore {name}") == "restored /here/{name}\n"
+    _ = run_ok("put d/a g/a")
+    expect run_ok("restore d/a") == "restored /here/d/a\n"
+    expect tree() == "d/ d/a=A g/ g/b=B"
+  })
+}
+
+test "so is one that comes back inside another, when its stand-in has moved out" with scenarios {
+  with_files([("d/e/a", "A"), ("d/e/b", "B"), ("unrelated", "")], () => {
+    for command in ["put unrelated d", "restore d/e/a"] { _ = run_ok(command) }
+    on_disk(() => {
+      io.rename("d/e", "kept")
+      io.remove("d")
+    })
+
+    for command in ["restore d", "put kept", "restore kept"] { _ = run_ok(command) }
+    expect tree() == "d/ d/e/ d/e/b=B kept/ kept/a=A"
+  })
+}
+
 test "an item can be asked for by its folder's new name" with scenarios {
   with_files([("d/e/a", "A"), ("d/f/b", "B")], () => {
     _ = run_ok("put d/e/a d/f")

@@ -242,3 +242,30 @@ test "each step of a random history does just what the model does" (
     }
   })
 }
+
+// This doesn't ask the model what's right, and only uses it to make the history. The first item
+// keeps the can from being empty, so that its stand-ins aren't forgotten.
+test "after any history, a restore straight after a put undoes just that" (
+  seed: u32,
+  is_played: [Bool; 60],
+) with scenarios {
+  set_time_limit(300s)
+  steps: [Step] = [:put, :restore_part, :restore_part, :restore_as, :restore, :rename, :make]
+  machine.with_machine(main_with_births, [], () => {
+    var player = Player { model: Model(), rng: random.new(seed) }
+    player.put(player.make(:file, home, "unrelated"))
+    for _ in 0..16 { player.play(:make) }
+    for at in 0..is_played.size {
+      if not is_played[at] or player.is_lost { continue }
+      player.rng = random.stream(seed, at)
+      player.play(player.pick(steps))
+    }
+
+    before = tree()
+    paths = before.words().map(entry => Text(entry.cut_text("->").0.cut('=').0.trim_suffix("/")))
+    if paths.is_empty() { return }
+    _ = run_ok("put {paths.reversed().join(" ")}")
+    for path in paths { expect run_ok("restore {path}") == "restored /here/{path}\n" }
+    expect tree() == before
+  })
+}

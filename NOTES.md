@@ -53,9 +53,9 @@
   doesn't hold back the others.
 - Once `--merge` has emptied a folder into another, what was removed from the first belongs in the
   second, and follows it if it's renamed. So does the rest of a folder that the first stood in for.
-- `--as` can leave a folder and its stand-in both outside the trash. An item then goes into its own
-  folder if that's found as soon as the other is, and otherwise into the other. Once a can is empty,
-  its stand-ins are ordinary folders.
+- A folder and its stand-in can both end up outside the trash, by `--as` or inside another folder. From
+  then on they're two folders, and each item goes into its own. Once a can is empty, its stand-ins are
+  ordinary folders.
 - If an item's folder and the one above that were separate deletions, and the restore merged both away,
   the lines for that item and for what was below it are printed last. The moves keep the IDs' order.
 - A damaged record or index is reported with exit code 1, and is left alone. Other items can still be

@@ -55,8 +55,17 @@ pub fn Atlas.path(self, spot: Spot) -> List<Name> { @trace(spot).1 }
 // its lineage will do, and one that's outside the trash is preferred.
 pub fn Atlas.find(edit self, way: [Parent]) -> Whereabouts {
   wanted = way.last() else return :live(:top)
-  kin = @lineages.kin(wanted.id)
   @retrace(way)
+  @search(@lineages.kin(wanted.id))
+}
+
+// Whether another folder of this one's lineage is outside the trash.
+pub fn Atlas.has_live_kin(edit self, id: FolderId) -> Bool {
+  others = @lineages.kin(id).filter(each => each != id)
+  @search(others) is :live(_)
+}
+
+fn Atlas.search(edit self, kin: [FolderId]) -> Whereabouts {
   while not @has_settled(kin) { @list(@waiting.pop_front() else break) }
 
   spots = @seen(kin)

@@ -10,7 +10,7 @@ import io
 import json
 import unix { Process }
 import ./folders { Mount }
-import ./lineages { Lineages, StandIn }
+import ./lineages { Lineages, Parting, StandIn }
 import ./names { Name }
 import ./records { Number, OwnerId, Parent, Record }
 import ./report { Refusal }
@@ -147,7 +147,8 @@ pub fn Can.take_out(self, from: Str, into: io.Folder, to: Str) {
   @items.rename_new(from, to, durable: false, into: into)
 }
 
-// This file has a line for each folder that has become a stand-in since the can was last empty.
+// This file has a line for each folder that has become a stand-in, or has parted from its lineage,
+// since the can was last empty.
 const stand_ins = "stand-ins"
 
 pub fn Can.lineages(self) -> Lineages {
@@ -162,6 +163,16 @@ pub fn Can.save_stand_in(self, stand_in: StandIn) {
   }
 
   @folder.append_lines(stand_ins, "{json.encode(stand_in)}\n")
+}
+
+// It's durable when this returns.
+pub fn Can.save_parting(self, parting: Parting) {
+  claim never uses files except [io.Folder.append_lines]
+  claim before io.Folder.append_lines(folder, name, _, _) {
+    folder.name == @folder.name and name == stand_ins
+  }
+
+  @folder.append_lines(stand_ins, "{json.encode(parting)}\n")
 }
 
 // A folder is rebuilt under this name in the can, and then moved. So it never has its real name

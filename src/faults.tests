@@ -32,6 +32,7 @@ table Job        | setup: Str                                | command: Str {
   merge          | "put d/e/a c d/e d; mkdir d/e"            | "restore --tree . --merge"
   file_as        | "put c; mkdir g/h"                        | "restore c --as g/h/k"
   part_as        | "put d/e/a d"                             | "restore d/e --as k"
+  beside_as      | "put d/e/a d; restore d/b"                | "restore d --as k"
   renamed_parent | "put d/e/a d/e/f d/b; rmdir d/e; mv d g"  | "restore d/e/a d/b"
   second_round   | "put d/e/a d/e; mv d g; put g/b; rmdir g" | "restore --tree g"
   put_on_two     | "mount d"                                 | "put d/e/a c d/e"
@@ -42,6 +43,7 @@ table Job        | setup: Str                                | command: Str {
 table last_tree(job: Job) -> Str {
   :file_as                         => "d/ d/b=B d/e/ d/e/a=A d/e/f=F g/ g/h/ g/h/k=C"
   :part_as                         => "c=C d/ d/b=B k/ k/a=A k/f=F"
+  :beside_as                       => "c=C d/ d/b=B k/ k/e/ k/e/a=A k/e/f=F"
   :renamed_parent or :second_round => "c=C g/ g/b=B g/e/ g/e/a=A g/e/f=F"
   else                             => whole_tree
 }
@@ -65,7 +67,7 @@ fn with_each_job(scene: fn(Job, [Text])) {
       for command in job.setup.split(';') { prepare(command) }
       scene(job, origins())
     },
-    has_births: job is :part_as | :renamed_parent | :second_round,
+    has_births: job is :part_as | :beside_as | :renamed_parent | :second_round,
   )
 }
 
@@ -100,7 +102,7 @@ fn Job.expect_nothing_strays(self, before: Str) {
 
 // Where a job decides a name, it's run again first, as its user would.
 fn Job.bring_all_back(self) {
-  if self is :file_as | :part_as | :second_round { _ = run_command(@command) }
+  if self is :file_as | :part_as | :beside_as | :second_round { _ = run_command(@command) }
   if run_ok("list") != "" {
     _ = run_ok("restore --tree . {if self is :merge { "--merge" } else { "" }}")
   }

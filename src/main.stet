@@ -16,7 +16,7 @@ import ./restore
 import ./trash { Trash }
 
 // Nothing is overwritten or destroyed. The only move is one that fails if the name is taken, and
-// the only removal is of an empty folder. The last four keep the can's own files, and have their
+// the only removal is of an empty folder. The last five keep the can's own files, and have their
 // own claims.
 claim never uses files except [
   files.read,
@@ -30,6 +30,7 @@ claim never uses files except [
   io.Folder.remove_folder_if_empty,
   cans.Can.rebuild,
   cans.Can.save_stand_in,
+  cans.Can.save_parting,
   cans.Can.remove_unused_records,
   index.reserve_numbers,
 ]

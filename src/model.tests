@@ -197,9 +197,19 @@ pub fn Model.restore(edit self, request: Request, merges: Bool) -> Bool {
 pub fn Model.restore_as(edit self, request: Request, folder: Size, name: Str) -> Bool {
   [at] = @choose(request) else return false
   if @child(folder, name) is not none { return false }
-  @move(at, folder, name)
+  @move_out(at, folder, name)
   @forget_stand_ins_if_empty()
   true
+}
+
+// Two folders that are both outside the trash don't stand in for each other.
+fn Model.move_out(edit self, at: Size, folder: Size, name: Str) {
+  @move(at, folder, name)
+  for moved in @nodes_where(each => @is_within(each, at)) {
+    other = @kin(moved, @live()).first_where(each => each != moved) else continue
+    for member in @kin(moved, @nodes_where(_ => true)) { @nodes[member].lineage = other }
+    @nodes[moved].lineage = moved
+  }
 }
 
 fn Model.forget_stand_ins_if_empty(edit self) {
@@ -211,7 +221,7 @@ fn Model.bring_back(edit self, at: Size, into: Size?, merges: Bool) {
   if @choose_kin(at, @live()) is some(stand_in) { return @merge(at, stand_in, merges) }
   name = @nodes[at].name
   if (into else @reach_parent(at)) is some(folder) {
-    occupant = @child(folder, name) else return @move(at, folder, name)
+    occupant = @child(folder, name) else return @move_out(at, folder, name)
     if merges and @is_folder(at) and @is_folder(occupant) { return @merge(at, occupant, merges) }
   }
 

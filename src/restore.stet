@@ -5,7 +5,7 @@ import ./atlas { Atlas, Spot }
 import ./cans { Can }
 import ./choosing { Request }
 import ./folders
-import ./lineages { StandIn }
+import ./lineages { Parting, StandIn }
 import ./names { Name }
 import ./pieces { Piece, brings_back }
 import ./records { FolderId, Parent }
@@ -30,7 +30,7 @@ pub fn restore(trash: Trash, chosen: [Piece], merges: Bool, edit report: Report)
       can_at,
       merges,
       parents: trash.parent_ids(can_at),
-      atlas: Atlas(can, trash.lineages[can_at], trash.item_names(can_at)),
+      atlas: atlas_of(trash, can_at),
     }
 
     restorer.restore_all(of_can, edit report)
@@ -80,7 +80,34 @@ pub fn restore_as(trash: Trash, piece: Piece, given: Str, edit report: Report) {
   report.lines.push("restored {names.absolute(path)}")
   into.sync()
   can.sync_moves_out([], [folder_in_can(trash, piece)])
+  var atlas = atlas_of(trash, trash.deletions[piece.deletion].can)
+  part_from_live_kin(can, edit atlas, into, [name], edit report)
   can.remove_unused_records()
+}
+
+fn atlas_of(trash: Trash, can_at: Size) -> Atlas {
+  Atlas(trash.cans[can_at], trash.lineages[can_at], trash.item_names(can_at))
+}
+
+// What's at `path` below `start` has just left the trash. A folder in it whose stand-in, or whose
+// original, is outside already must never be taken for that one again.
+fn part_from_live_kin(
+  can: Can,
+  edit atlas: Atlas,
+  start: io.Folder,
+  path: [Name],
+  edit report: Report,
+) {
+  if atlas.lineages.is_empty() { return }
+  {
+    for id in folders.ids_in(can.mount, start, path, path[path.size - 1]) {
+      if not atlas.has_live_kin(id) { continue }
+      can.save_parting(Parting { parted: id })
+      atlas.lineages.remove(id)
+    }
+  } catch e {
+    report.problems.push("a restored folder may still be taken for its stand-in: {e}")
+  }
 }
 
 fn folder_in_can(trash: Trash, piece: Piece) -> Text {
@@ -150,6 +177,7 @@ fn Restorer.bring_back(edit self, piece: Piece, into: Spot?, edit report: Report
   @entered.add(names.relative(@atlas.path(folder)))
   @left.add(folder_in_can(@trash, piece))
   report.lines.push("restored {@shown(path)}")
+  part_from_live_kin(@can, edit @atlas, @can.top, path, edit report)
 }
 
 fn Restorer.move_out(self, piece: Piece, path: [Name]) {

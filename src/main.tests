@@ -372,6 +372,23 @@ test "a can is in the highest folder that the user may write, and moves with it"
   })
 }
 
+test "a can whose folder moved and left a link behind still matches paths" with scenarios {
+  with_files([("/tmp/mine/a", "A"), ("/tmp/mine/b", "B")], () => {
+    on_disk(() => file_details.chmod("/tmp", 0o555))
+    _ = run_ok("put /tmp/mine/a")
+    on_disk(() => {
+      file_details.chmod("/tmp", 0o755)
+      io.rename("/tmp/mine", "/tmp/moved")
+      file_details.make_symlink("moved", "/tmp/mine")
+      file_details.chmod("/tmp", 0o555)
+    })
+
+    _ = run_ok("put /tmp/moved/b")
+    expect run_ok("restore /tmp/moved/b") == "restored /tmp/moved/b\n"
+    expect machine.listed("") == [("1", "/tmp/moved/a")]
+  })
+}
+
 test "a damaged index isn't overwritten, and doesn't stop a restore" with scenarios {
   with_files([("a", "A"), ("b", "B")], () => {
     _ = run_ok("put a")

@@ -38,6 +38,6 @@ test "an item is found by every path that leads to its place" with scenarios {
     request = each("{folder}/a", "--tree {folder}/.", "--tree {folder}/../..")
     expect listed(request.trim_prefix("--tree")) == [("2", "/tmp/new/top/d/a")]
     _ = run_ok("restore {request}")
-    expect tree("/tmp/new/top") == "d/ d/a=A"
+    expect tree("/tmp/new/top") == "d/ d/a=A first="
   })
 }

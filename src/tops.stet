@@ -41,14 +41,22 @@ fn mount_at(path: [Name]) -> Mount {
 }
 
 // Returns the folders that may have a can. Besides those in the index, they're the ones above the
-// paths in `near`, since a top may have been renamed, or its disk mounted somewhere else.
+// paths in `near`, since a top may have been renamed, or its disk mounted somewhere else. A link
+// or a bind mount can give one can several tops, and the first is the one to know it by.
 pub fn possible(home: [Name], near: [List<Name>], edit report: Report) -> List<List<Name>> {
   var tops = Set<List<Name>>()
   tops.add(copy home)
-  tops.extend(index.tops(home) catch e {
+  indexed = index.tops(home) catch e {
     report.problems.push("some cans may be missed: {e}")
     []
-  })
+  }
+
+  // Opening the can will say what's wrong with a top that can't be resolved.
+  for top in indexed {
+    tops.add(folders.resolve(names.absolute(top)) catch _ { continue })
+  }
+
+  tops.extend(indexed)
 
   var above = Set<List<Name>>()
   for path in near {
@@ -56,7 +64,20 @@ pub fn possible(home: [Name], near: [List<Name>], edit report: Report) -> List<L
   }
 
   tops.extend(above.keys().filter(has_own_can))
-  tops.keys()
+  nearest_first(tops.keys(), near)
+}
+
+// A path can only match a can's items if it's above or below the top that the can is known by.
+fn nearest_first(tops: [List<Name>], near: [List<Name>]) -> List<List<Name>> {
+  tops.sorted_by(top => {
+    near.find_where(path => path.starts_with(top) or top.starts_with(path)) else near.size
+  })
+}
+
+test "of two mounts of one folder, the one that's asked about comes first" {
+  (home, mounted) = (names.follow([], "/home/me"), names.follow([], "/export/me"))
+  asked = names.follow([], each("/export", "/export/me", "/export/me/a"))
+  expect nearest_first([home, mounted], [asked, home]) == [mounted, home]
 }
 
 fn has_own_can(top: List<Name>) -> Bool {

@@ -44,7 +44,8 @@ pub fn open(near: [List<Name>], edit report: Report) -> Trash {
     if take can is some(opened) { found.push(opened) }
   }
 
-  // Every run locks each can once, and in the same order, so no two wait for each other.
+  // Every run locks each can once, and in the same order, so no two wait for each other. The sort
+  // is stable, so a can keeps the first of its tops.
   found.sort_by(can => can.identity)
   found.dedup_by(can => can.identity)
   var trash = Trash {}

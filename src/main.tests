@@ -166,6 +166,18 @@ test "a path may lead through a link" with scenarios {
   })
 }
 
+test "a tree that's given as link/ takes in what was removed through the link" with scenarios {
+  with_files([("d/a", "A")], () => {
+    on_disk(() => file_details.make_symlink("d", "link"))
+    _ = run_ok("put link/a")
+    expect machine.listed("link/") == [("1", "/here/d/a")]
+
+    // With no slash, it's the link that's meant.
+    expect run_command("restore --tree link") == refused("nothing in the trash matches link")
+    expect run_ok("restore --tree link/") == "restored /here/d/a\n"
+  })
+}
+
 test "parents that are gone are rebuilt, with their permissions" with scenarios {
   with_files([("d/e/a", "A")], () => {
     on_disk(() => {

@@ -35,7 +35,7 @@ test "an item is found by every path that leads to its place" with scenarios {
     write_file("/tmp/new/top/d/a", "A")
     _ = run_ok("put {each(folders)}/a")
     folder = each(folders)
-    request = each("{folder}/a", "--tree {folder}/.", "--tree {folder}/../..")
+    request = each("{folder}/a", "--tree {folder}/", "--tree {folder}/.", "--tree {folder}/../..")
     expect listed(request.trim_prefix("--tree")) == [("2", "/tmp/new/top/d/a")]
     _ = run_ok("restore {request}")
     expect tree("/tmp/new/top") == "d/ d/a=A first="

@@ -34,6 +34,8 @@
 - `--until` includes the whole day, minute or second that it names. Where the clocks change, a period
   covers both readings of a time.
 - A path may be given by its folder's old name or by its new one. The listing shows the old one.
+- With `--tree`, a period or a listing, `link/` is the link and also the folder that it leads to. Without
+  the slash, it's only the link.
 - `--tree` and a listing also take in what was removed from a folder before it was moved into the tree.
 - A restore of a tree or a period goes round again for whatever the folders that it brought back have
   made possible. Those lines follow the others. It reports what's still in the trash at the end.

@@ -11,7 +11,15 @@ import ./trash { Deletion, Trash }
 // A path as the user gave it, and the absolute paths that it may stand for.
 pub data Asked { given: Text, spellings: List<List<Name>> }
 
-pub fn Asked.new(given: Str) -> Asked { Asked { given, spellings: folders.spellings(given) } }
+// As a tree, link/ is both the link, which `put link/` trashes, and the folder that it leads to.
+pub fn Asked.new(given: Str, reach: Reach) -> Asked {
+  var spellings = folders.spellings(given)
+  if reach is :tree and given.ends_with("/") {
+    for path in folders.spellings("{given}.") { spellings.push_unique(path) }
+  }
+
+  Asked { given, spellings }
+}
 
 // With no numbers, a deletion may have any.
 pub data Request { paths: List<Asked>, numbers: List<Number>, period: Period, reach: Reach }

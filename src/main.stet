@@ -101,7 +101,7 @@ fn open_trash(request: Request, edit report: Report) -> Trash {
 fn run_list(paths: [Text], options: Listing, edit report: Report) {
   period = read_period(options.since, options.until)
   request = Request {
-    paths: paths.map(path => Asked(path)),
+    paths: paths.map(path => Asked(path, :tree)),
     numbers: options.ids,
     period,
     reach: :tree,
@@ -124,7 +124,13 @@ fn run_restore(paths: [Text], options: Restoring, edit report: Report) {
   }
 
   reach: Reach = if options.tree or has_period { :tree } else { :newest }
-  request = Request { paths: paths.map(path => Asked(path)), numbers: options.ids, period, reach }
+  request = Request {
+    paths: paths.map(path => Asked(path, reach)),
+    numbers: options.ids,
+    period,
+    reach,
+  }
+
   var opened = open_trash(request, edit report)
   chosen = choosing.choose(opened, request, edit report)
   if chosen.is_empty() and report.problems.is_empty() {

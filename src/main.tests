@@ -51,6 +51,14 @@ test "put refuses what it mustn't move, and goes on with the rest" with scenario
   })
 }
 
+test "a link that the home folder is reached by isn't trashed" with scenarios {
+  with_files([("a", "A")], () => {
+    on_disk(() => file_details.make_symlink("/here", "/tmp/me"))
+    expect run_command("HOME=/tmp/me put /tmp/me")
+      == refused("can't trash /tmp/me: it holds the trash")
+  })
+}
+
 test "a can that's a link or another user's isn't used" with scenarios {
   with_files([("a", "A"), ("theirs/x", "X")], () => {
     if each(true, false) {

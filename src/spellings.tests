@@ -1,4 +1,4 @@
-// Trashes a file by each path that leads to it, and asks for it by each.
+// Links give one place many paths. These tests try each of them.
 import file_details
 import io
 import server/scenarios { write_file }
@@ -39,5 +39,31 @@ test "an item is found by every path that leads to its place" with scenarios {
     expect listed(request.trim_prefix("--tree")) == [("2", "/tmp/new/top/d/a")]
     _ = run_ok("restore {request}")
     expect tree("/tmp/new/top") == "d/ d/a=A first="
+  })
+}
+
+// Each name in /tmp/x and /tmp/y is on the way for some HOME, and has nothing to do with another.
+test "whatever is trashed can be restored, however HOME leads to the home folder" with scenarios {
+  machine.with_machine(main.main, [("/tmp/x/home/a", "A"), ("/tmp/y/other/b", "B")], () => {
+    on_disk(() => {
+      file_details.make_symlink("home", "/tmp/x/near")
+      file_details.make_symlink("../x/near", "/tmp/y/chain")
+      file_details.make_symlink("/tmp/x", "/tmp/y/above")
+    })
+
+    (home, way) = each(
+      ("x/home/", "x x/home"),
+      ("x/near", "x x/home x/near"),
+      ("y/chain", "x x/home x/near y y/chain"),
+      ("y/above/near", "x x/home x/near y y/above"),
+      ("y/other/../../x/home", "x x/home y y/other"),
+    )
+
+    name = each("x", "x/home", "x/home/a", "x/near", "y", "y/chain", "y/above", "y/other")
+    before = tree("/tmp")
+    is_trashed = scenarios.run_command("HOME=/tmp/{home} put /tmp/{name}").exit_code == 0
+    if is_trashed { _ = run_ok("HOME=/tmp/{home} restore /tmp/{name}") }
+    expect tree("/tmp") == before
+    expect is_trashed == not way.words().has(name)
   })
 }

@@ -28,8 +28,8 @@
   and it says so.
 - Outside the home folder's file system, or outside the home folder, the can is in the highest folder
   above the item that's on the same mount and that the user may write, as in `/tmp/.tree-trash-1000`.
-- `put link/` trashes the link, and not its target. `.`, `..`, `/`, a can, and the home folder or one
-  above it are refused. One operand that fails doesn't stop the others.
+- `put link/` trashes the link, and not its target. `.`, `..`, `/`, a can, the home folder, and any
+  folder or link on HOME's way to it are refused. One operand that fails doesn't stop the others.
 - An ID isn't used again, and a restore goes by the order of the IDs, and not by the clock.
 - `--until` includes the whole day, minute or second that it names. Where the clocks change, a period
   covers both readings of a time.

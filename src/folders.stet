@@ -16,10 +16,38 @@ pub fn resolve(text: Str) -> List<Name> { names.follow([], io.real_path(system.a
 // Several users may share a folder such as /tmp, so each has a can of their own there.
 pub fn can_name() -> Name { ".tree-trash-{Process.user()}" }
 
-pub fn home() -> List<Name> {
+fn home_as_given() -> Text {
   given = Env.get("HOME") else fail Refusal { reason: "HOME isn't set" }
   if not given.starts_with("/") { fail Refusal { reason: "HOME isn't an absolute path" } }
-  resolve(given)
+  "{given}"
+}
+
+pub fn home() -> List<Name> { resolve(home_as_given()) }
+
+const max_links = 40  // Linux follows no more than this in one path.
+
+// Each folder and link that the system goes through to get from HOME to the home folder.
+pub fn way_home() -> List<List<Name>> {
+  var way = List<List<Name>>(), here = List<Name>(), rest = some(home_as_given()), links = 0
+  while copy rest is some(text) {
+    (word, after) = text.cut('/')
+    rest = after.map(each => Text(each))
+    if word == ".." { _ = here.pop() }
+    entry = copy here + [Name.of(word) else continue]
+    way.push(entry)
+    if io.stat_no_follow(path_of(entry))?.kind != :link {
+      here = entry
+      continue
+    }
+
+    links += 1
+    if links > max_links { fail io.error(path_of(entry), :link) }
+    target = system.decode_file_name(file_details.link_target(path_of(entry)))
+    if target.starts_with("/") { here.clear() }
+    rest = "{target}/{after else ""}"
+  }
+
+  way
 }
 
 // Returns the absolute paths that `text` may stand for, when part of it may not exist any more. One

@@ -26,14 +26,14 @@ pub fn put(operands: [Text], edit report: Report) {
     any given in operands { is_named_by(given, can.top_path + record.path()) }
   }
 
-  home = folders.home()
+  (home, way_home) = (folders.home(), folders.way_home())
   var targets = List<Target>()
   for given in operands {
     invariant every target in targets {
       any each in operands { is_named_by(each, target.top + target.record.path()) }
     }
 
-    targets.push(examine(given, home) catch e {
+    targets.push(examine(given, home, way_home) catch e {
       report.problems.push(cant_trash(given, match e {
         io.Error(error) => "{error.reason}"
         Refusal(refusal) => refusal.reason
@@ -59,7 +59,7 @@ pub fn put(operands: [Text], edit report: Report) {
 
 fn cant_trash(given: Str, reason: Str) -> Text { "can't trash {given}: {reason}" }
 
-fn examine(given: Str, home: [Name]) -> Target {
+fn examine(given: Str, home: [Name], way_home: [List<Name>]) -> Target {
   claim if succeeds { is_named_by(given, result.top + result.record.path()) }
 
   (folder_text, name) = names.split_last(given)
@@ -75,7 +75,7 @@ fn examine(given: Str, home: [Name]) -> Target {
   }
 
   if path.has(folders.can_name()) { fail Refusal { reason: "it's part of the trash" } }
-  if home.starts_with(path) { fail Refusal { reason: "it holds the trash" } }
+  if way_home.has(path) { fail Refusal { reason: "it holds the trash" } }
 
   top = tops.top_for(folder, home)
   start = io.Folder.open_to_read(folders.path_of(top))

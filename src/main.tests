@@ -766,6 +766,16 @@ test "an item doesn't stay if an older one brings its folder back by a free name
   })
 }
 
+test "an old deletion that can't be looked into doesn't hold up a newer one" with scenarios {
+  with_files([("d/e/a", "old"), ("b", "B")], () => {
+    on_disk(() => file_details.chmod("d/e", 0o000))
+    _ = run_ok("put d")
+    write_file("d/e/a", "new")
+    _ = run_ok("put d/e/a b")
+    expect run_ok("restore d/e/a b") == "restored /here/b\nrestored /here/d/e/a\n"
+  })
+}
+
 test "permissions that stop one move don't stop the others" with scenarios {
   machine.with_machine(
     main,

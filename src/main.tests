@@ -776,6 +776,24 @@ test "an old deletion that can't be looked into doesn't hold up a newer one" wit
   })
 }
 
+test "whatever a trashed folder's mode, the other deletions are listed and restored"
+    with scenarios {
+  machine.with_machine(main, [("d/e/a", "old"), ("b", "B")], () => {
+    mode = each(0..8) << 6
+    on_disk(() => file_details.chmod("d/e", mode))
+    _ = run_ok("put d")
+    write_file("d/e/a", "new")
+    _ = run_ok("put d/e/a b")
+    rows = machine.listed("{each("", "--contents")} {each("d/e/a", "d/e", "d")} b")
+    expect rows.has(("2", "/here/d/e/a")) and rows.has(("3", "/here/b"))
+
+    // A tree asks for the old one too, whose name is taken if it's there.
+    (options, exit_code) = each(("", 0), ("--tree", 1), ("--since 1h --merge", 1))
+    expect run_command("restore {options} d/e/a b").exit_code == exit_code
+    expect read_file("d/e/a") == "new" and read_file("b") == "B"
+  })
+}
+
 test "permissions that stop one move don't stop the others" with scenarios {
   machine.with_machine(
     main,

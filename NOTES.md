@@ -60,5 +60,7 @@
   ordinary folders.
 - If an item's folder and the one above that were separate deletions, and the restore merged both away,
   the lines for that item and for what was below it are printed last. The moves keep the IDs' order.
+- A trashed folder that the user can't enter is taken to hold any path below it. If that's asked for, it's
+  reported, and the rest of the request goes on.
 - A damaged record or index is reported with exit code 1, and is left alone. Other items can still be
   listed and restored, but nothing is trashed until a damaged index is removed.

@@ -10,9 +10,13 @@ import ./trash { Trash }
 pub fn list(trash: Trash, chosen: [Piece], shows_contents: Bool, local: Zone, edit report: Report) {
   var rows: List<Row> = [Row { id: "ID", removed: "REMOVED", what: "WHAT", path: "PATH" }]
   for piece in chosen.sorted_by(piece => -piece.deletion) {
-    rows.push(row(trash, piece, local))
-    if shows_contents {
-      for part in contents(trash, piece, edit report) { rows.push(row(trash, part, local)) }
+    {
+      rows.push(row(trash, piece, local))
+      if shows_contents {
+        for part in contents(trash, piece, edit report) { rows.push(row(trash, part, local)) }
+      }
+    } catch e {
+      report.problems.push(e.unquoted())
     }
   }
 

@@ -88,11 +88,15 @@ pub fn Trash.path_in_can(self, piece: Piece) -> List<Name> {
   [@deletions[piece.deletion].entry()] + piece.inner
 }
 
-// What a trashed link leads to isn't in the trash.
+// What a trashed link leads to isn't in the trash. What's in a folder that can't be entered may be,
+// so it counts. Listing or restoring it then reports that, and an older one isn't taken for it.
 pub fn Trash.has(self, piece: Piece) -> Bool {
-  @can_of(piece).items
-      .exists(names.relative(@path_in_can(piece))) catch io.Error { reason: :link, .. } {
-    false
+  @can_of(piece).items.exists(names.relative(@path_in_can(piece))) catch e {
+    match e.reason {
+      :link => false
+      :denied => true
+      else => fail e
+    }
   }
 }
 

@@ -409,6 +409,16 @@ test "a can whose folder moved and left a link behind still matches paths" with 
   })
 }
 
+test "a tree takes in the items of a can that comes back with it" with scenarios {
+  with_files([("/tmp/mine/a", "A")], () => {
+    on_disk(() => file_details.chmod("/tmp", 0o555))
+    _ = run_ok("put /tmp/mine/a")
+    on_disk(() => file_details.chmod("/tmp", 0o755))
+    _ = run_ok("put /tmp/mine")
+    expect run_ok("restore --tree /tmp/mine") == "restored /tmp/mine\nrestored /tmp/mine/a\n"
+  })
+}
+
 test "a damaged index isn't overwritten, and doesn't stop a restore" with scenarios {
   with_files([("a", "A"), ("b", "B")], () => {
     _ = run_ok("put a")

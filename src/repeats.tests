@@ -1,7 +1,9 @@
 // Tries every combination of a few deletions, a rename, a folder's fate and a request. Some have no
 // one right tree, but in each a restore has to finish in one run, overwrite nothing, and exit with
 // 0 just if nothing that was asked for stays in the trash.
+import file_details
 import io
+import system
 import server/scenarios { run_command, write_file }
 import ./folders { Births }
 import ./machine { StampedBirths, can, listed, on_disk, run_ok, tree }
@@ -57,5 +59,24 @@ test "a restore of a tree or a period leaves nothing for a second run" with scen
 
     expect run_command(command).stdout == ""
     expect (tree(), tree(can)) == after
+  })
+}
+
+// Each folder has a can of its own, from when the ones above it were read-only.
+test "one restore brings back all of a tree, however its cans are nested" with scenarios {
+  machine.with_machine(main_with_births, [("/tmp/d/e/f/a", "A"), ("/tmp/d/e/b", "B")], () => {
+    whole = tree("/tmp")
+    on_disk(() => {
+      for path in ["/tmp/d", "/tmp"] { file_details.chmod(system.any_path(path), 0o555) }
+    })
+
+    _ = run_ok("put /tmp/d/e/{each("b", "f", "f/a")}")
+    on_disk(() => file_details.chmod("/tmp/d", 0o755))
+    if each(true, false) { _ = run_ok("put /tmp/d/e") }
+    on_disk(() => file_details.chmod("/tmp", 0o755))
+    if each(true, false) { _ = run_ok("put /tmp/d") }
+
+    _ = run_ok("restore {each("--since 1h", "--tree /tmp", "--tree /tmp/d")}")
+    expect tree("/tmp") == whole and run_ok("list") == ""
   })
 }

@@ -29,6 +29,8 @@ pub type Reach =
   | newest  // its newest deletion
   | tree    // every deletion of it, and of what was below it
 
+pub fn Request.spellings(self) -> List<List<Name>> { @paths.flat_map(path => path.spellings) }
+
 fn Request.admits(self, deletion: Deletion) -> Bool {
   (@numbers.is_empty() or @numbers.has(deletion.number)) and @period.has(deletion.record.removed_at)
 }

@@ -13,7 +13,7 @@ import ./put
 import ./records { Number }
 import ./report { Refusal, Report }
 import ./restore
-import ./trash { Trash }
+import ./trash
 
 // Nothing is overwritten or destroyed. The only move is one that fails if the name is taken, and
 // the only removal is of an empty folder. The last five keep the can's own files, and have their
@@ -94,10 +94,6 @@ fn read_time(text: Str) -> Period {
     else fail cli.invalid("trash", "{text} isn't a time such as 13:00, 2027-01-05 or 2h")
 }
 
-fn open_trash(request: Request, edit report: Report) -> Trash {
-  trash.open(request.paths.flat_map(path => path.spellings), edit report)
-}
-
 fn run_list(paths: [Text], options: Listing, edit report: Report) {
   period = read_period(options.since, options.until)
   request = Request {
@@ -107,7 +103,7 @@ fn run_list(paths: [Text], options: Listing, edit report: Report) {
     reach: :tree,
   }
 
-  opened = open_trash(request, edit report)
+  opened = trash.open(request.spellings(), edit report)
   chosen = choosing.choose(opened, request, edit report)
   listing.list(opened, chosen, options.contents, local_zone(), edit report)
 }
@@ -131,7 +127,7 @@ fn run_restore(paths: [Text], options: Restoring, edit report: Report) {
     reach,
   }
 
-  var opened = open_trash(request, edit report)
+  var opened = trash.open(request.spellings(), edit report)
   chosen = choosing.choose(opened, request, edit report)
   if chosen.is_empty() and report.problems.is_empty() {
     fail Refusal { reason: "nothing in the trash was removed in that period" }
@@ -139,7 +135,7 @@ fn run_restore(paths: [Text], options: Restoring, edit report: Report) {
 
   new_path = options.new_path else return match reach {
     :newest => restore.restore(opened, chosen, options.merge, edit report)
-    :tree => restore.restore_in_rounds(edit opened, request, chosen, options.merge, edit report)
+    :tree => restore.restore_tree(edit opened, request, chosen, options.merge, edit report)
   }
 
   if chosen.size > 1 {

@@ -39,11 +39,32 @@ pub fn restore(trash: Trash, chosen: [Piece], merges: Bool, edit report: Report)
   }
 }
 
-// Restores what was chosen for a tree or a period. A folder that comes back may give a home to a
-// piece that had to stay, or bring more deletions into the tree. So this chooses and restores
-// again, until a round changes nothing. The problems are those of that last round, which has tried
-// all that's left.
-pub fn restore_in_rounds(
+// Restores what was chosen for a tree or a period, and then goes on to any can that came back with
+// it.
+pub fn restore_tree(
+  edit trash: Trash,
+  request: Request,
+  chosen: [Piece],
+  merges: Bool,
+  edit report: Report,
+) {
+  var wanted = copy chosen
+  while not wanted.is_empty() {
+    restore_in_rounds(edit trash, request, wanted, merges, edit report)
+    trash.move_on(request.spellings(), edit report)
+    wanted = choose_again(trash, request)
+  }
+}
+
+fn choose_again(trash: Trash, request: Request) -> List<Piece> {
+  var repeated = Report {}  // What's wrong with the request has been said already.
+  choosing.choose(trash, request, edit repeated)
+}
+
+// A folder that comes back may give a home to a piece that had to stay, or bring more deletions
+// into the tree. So this chooses and restores again, until a round changes nothing. The problems
+// are those of that last round, which has tried all that's left.
+fn restore_in_rounds(
   edit trash: Trash,
   request: Request,
   chosen: [Piece],
@@ -59,8 +80,7 @@ pub fn restore_in_rounds(
     if report.lines.size == printed { return }
 
     trash.reread_lineages()
-    var repeated = Report {}  // What's wrong with the request has been said already.
-    wanted = pieces.in_restoring_order(wanted + choosing.choose(trash, request, edit repeated))
+    wanted = pieces.in_restoring_order(wanted + choose_again(trash, request))
     wanted.retain(piece => trash.has(piece))
   }
 }

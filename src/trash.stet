@@ -17,17 +17,19 @@ pub data Deletion { number: Number, record: Record, can: Size, origin: List<Name
 fn Deletion.entry(self) -> Name { "{@number}" }
 
 // `deletions` has the newest first, and `positions` finds one there by its can and its entry.
+// `visited` identifies these cans, and those that this run has moved on from.
 pub type Trash {
   pub readonly cans: List<Can> = [],
   pub readonly lineages: List<Lineages> = [],  // for each can
   pub readonly deletions: List<Deletion> = [],
   positions: Map<(Size, Name), Size> = Map(),
   locks: List<io.Lock> = [],
+  visited: Set<(Int, Int)> = Set(),
 }
 
 // Opens the cans in the index, and any above the working folder or the paths in `near`. A can that
 // can't be opened, or an item whose record can't be read, is reported and doesn't hide the others.
-pub fn open(near: [List<Name>], edit report: Report) -> Trash {
+pub fn open(near: [List<Name>], edit report: Report, visited: Set<(Int, Int)> = Set()) -> Trash {
   claim if succeeds {
     every at in 1..result.deletions.size {
       result.deletions[at - 1].number >= result.deletions[at].number
@@ -41,22 +43,32 @@ pub fn open(near: [List<Name>], edit report: Report) -> Trash {
       continue
     }
 
-    if take can is some(opened) { found.push(opened) }
+    if take can is some(opened) and not visited.has(opened.identity) { found.push(opened) }
   }
 
   // Every run locks each can once, and in the same order, so no two wait for each other. The sort
   // is stable, so a can keeps the first of its tops.
   found.sort_by(can => can.identity)
   found.dedup_by(can => can.identity)
-  var trash = Trash {}
+  var trash = Trash { visited }
   for can in take found { trash.add(can, edit report) }
   trash.deletions.sort_by(deletion => -deletion.number)
   for at, deletion in trash.deletions { trash.positions[(deletion.can, deletion.entry())] = at }
   trash
 }
 
+// Closes these cans, and opens any that have turned up since, inside a folder that was restored.
+pub fn Trash.move_on(edit self, near: [List<Name>], edit report: Report) {
+  visited = copy @visited
+  @locks.clear()  // A new can may come before these in the order of locking.
+  var again = Report {}
+  self = open(near, edit again, visited)
+  for problem in again.problems { report.problems.push_unique(problem) }
+}
+
 fn Trash.add(edit self, take can: Can, edit report: Report) {
   @locks.push(can.lock())
+  @visited.add(can.identity)
   for number in can.numbers() {
     record = can.record(number) catch e {
       report.problems.push("the origin of {can.items.name_of("{number}")} is unknown: {e}")

@@ -438,6 +438,20 @@ test "once the index is lost, a new ID is still above those in the can" with sce
   })
 }
 
+test "an ID that two deletions have restores neither, until a path tells them apart"
+    with scenarios {
+  with_files([("a", "A"), ("/tmp/b", "B")], () => {
+    _ = run_ok("put /tmp/b")
+    scenarios.remove_file("{can}/index.json")
+    _ = run_ok("put a")
+    write_file("/tmp/c", "C")
+    _ = run_ok("put /tmp/c")
+    expect run_command("restore --id 1")
+      == refused("more than one deletion has the ID 1, so give its path too")
+    expect run_ok("restore --id 1 a") == "restored /here/a\n"
+  })
+}
+
 test "an item follows its folder, wherever that has moved" with scenarios {
   with_files([("d/e/a", "A"), ("far/away/b", "B")], () => {
     _ = run_ok("put d/e/a")

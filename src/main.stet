@@ -9,11 +9,12 @@ import ./choosing { Asked, Reach, Request }
 import ./index
 import ./listing
 import ./periods { Period }
+import ./pieces { Piece }
 import ./put
 import ./records { Number }
 import ./report { Refusal, Report }
 import ./restore
-import ./trash
+import ./trash { Trash }
 
 // Nothing is overwritten or destroyed. The only move is one that fails if the name is taken, and
 // the only removal is of an empty folder. The last five keep the can's own files, and have their
@@ -108,7 +109,25 @@ fn run_list(paths: [Text], options: Listing, edit report: Report) {
   listing.list(opened, chosen, options.contents, local_zone(), edit report)
 }
 
+// Whether each of these IDs leads to no more than one of the chosen deletions.
+spec fn is_one_for_each(opened: Trash, ids: [Number], chosen: [Piece]) -> Bool {
+  every a in chosen {
+    every b in chosen {
+      number = opened.deletions[a.deletion].number
+      if ids.has(number) and opened.deletions[b.deletion].number == number {
+        a.deletion == b.deletion
+      }
+    }
+  }
+}
+
 fn run_restore(paths: [Text], options: Restoring, edit report: Report) {
+  // No restore begins with two deletions for one of the IDs that were given.
+  claim before restore.restore(from, pieces, _, _) { is_one_for_each(from, options.ids, pieces) }
+  claim before restore.restore_tree(from, _, pieces, _, _) {
+    is_one_for_each(from, options.ids, pieces)
+  }
+
   if options.merge and options.new_path is not none {
     fail cli.invalid("trash", "--merge doesn't go with --as")
   }

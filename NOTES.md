@@ -31,6 +31,8 @@
 - `put link/` trashes the link, and not its target. `.`, `..`, `/`, a can, the home folder, and any
   folder or link on HOME's way to it are refused. One operand that fails doesn't stop the others.
 - An ID isn't used again, and a restore goes by the order of the IDs, and not by the clock.
+  But two cans can share an ID, if one was copied or filled on another machine, or the index was removed.
+  A restore by that ID is refused until a path tells them apart.
 - `--until` includes the whole day, minute or second that it names. Where the clocks change, a period
   covers both readings of a time.
 - A path may be given by its folder's old name or by its new one. The listing shows the old one.

@@ -5,7 +5,7 @@ import ./names { Name }
 import ./periods { Period }
 import ./pieces { Piece, brings_back }
 import ./records { Number }
-import ./report { Report }
+import ./report { Refusal, Report }
 import ./trash { Deletion, Trash }
 
 // A path as the user gave it, and the absolute paths that it may stand for.
@@ -165,6 +165,46 @@ pub fn choose(trash: Trash, request: Request, edit report: Report) -> List<Piece
     :newest => choose_newest(candidates, request, edit report)
     :tree => choose_trees(candidates, request, edit report)
   })
+}
+
+// Whether each of these IDs leads to no more than one of the chosen deletions.
+spec fn is_one_for_each(trash: Trash, ids: [Number], chosen: [Piece]) -> Bool {
+  every a in chosen {
+    every b in chosen {
+      number = trash.deletions[a.deletion].number
+      if ids.has(number) and trash.deletions[b.deletion].number == number {
+        a.deletion == b.deletion
+      }
+    }
+  }
+}
+
+// Two cans can share an ID, if one was copied or filled elsewhere, or the index was lost. A listing
+// shows both, but a restore by that ID is refused.
+pub fn choose_to_restore(trash: Trash, request: Request, edit report: Report) -> List<Piece> {
+  claim if succeeds { is_one_for_each(trash, request.numbers, result) }
+  claim if succeeds {
+    any choose(_, asked, _) returned chosen { asked == request and chosen == result }
+  }
+
+  chosen = choose(trash, request, edit report)
+  if request.numbers.is_empty() { return chosen }
+
+  var holders = Map<Number, Size>()
+  for done, piece in chosen {
+    invariant every each in chosen[..done] {
+      holders.get(trash.deletions[each.deletion].number) == each.deletion
+    }
+
+    number = trash.number_of(piece)
+    if holders.get(number) is some(other) and other != piece.deletion {
+      fail Refusal { reason: "more than one deletion has the ID {number}, so give its path too" }
+    }
+
+    holders[number] = piece.deletion
+  }
+
+  chosen
 }
 
 spec fn has_just_what_is_asked_for(candidates: Candidates, request: Request) -> Bool {

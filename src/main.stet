@@ -9,12 +9,11 @@ import ./choosing { Asked, Reach, Request }
 import ./index
 import ./listing
 import ./periods { Period }
-import ./pieces { Piece }
 import ./put
 import ./records { Number }
 import ./report { Refusal, Report }
 import ./restore
-import ./trash { Trash }
+import ./trash
 
 // Nothing is overwritten or destroyed. The only move is one that fails if the name is taken, and
 // the only removal is of an empty folder. The last five keep the can's own files, and have their
@@ -109,24 +108,9 @@ fn run_list(paths: [Text], options: Listing, edit report: Report) {
   listing.list(opened, chosen, options.contents, local_zone(), edit report)
 }
 
-// Whether each of these IDs leads to no more than one of the chosen deletions.
-spec fn is_one_for_each(opened: Trash, ids: [Number], chosen: [Piece]) -> Bool {
-  every a in chosen {
-    every b in chosen {
-      number = opened.deletions[a.deletion].number
-      if ids.has(number) and opened.deletions[b.deletion].number == number {
-        a.deletion == b.deletion
-      }
-    }
-  }
-}
-
 fn run_restore(paths: [Text], options: Restoring, edit report: Report) {
-  // No restore begins with two deletions for one of the IDs that were given.
-  claim before restore.restore(from, pieces, _, _) { is_one_for_each(from, options.ids, pieces) }
-  claim before restore.restore_tree(from, _, pieces, _, _) {
-    is_one_for_each(from, options.ids, pieces)
-  }
+  // So that no choice has two deletions for one ID, in any round.
+  claim never uses choosing.choose except [choosing.choose_to_restore]
 
   if options.merge and options.new_path is not none {
     fail cli.invalid("trash", "--merge doesn't go with --as")
@@ -146,15 +130,15 @@ fn run_restore(paths: [Text], options: Restoring, edit report: Report) {
     reach,
   }
 
-  var opened = trash.open(request.spellings(), edit report)
-  chosen = choosing.choose(opened, request, edit report)
+  opened = trash.open(request.spellings(), edit report)
+  chosen = choosing.choose_to_restore(opened, request, edit report)
   if chosen.is_empty() and report.problems.is_empty() {
     fail Refusal { reason: "nothing in the trash was removed in that period" }
   }
 
   new_path = options.new_path else return match reach {
     :newest => restore.restore(opened, chosen, options.merge, edit report)
-    :tree => restore.restore_tree(edit opened, request, chosen, options.merge, edit report)
+    :tree => restore.restore_tree(opened, request, chosen, options.merge, edit report)
   }
 
   if chosen.size > 1 {

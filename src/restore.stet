@@ -42,13 +42,13 @@ pub fn restore(trash: Trash, chosen: [Piece], merges: Bool, edit report: Report)
 // Restores what was chosen for a tree or a period, and then goes on to any can that came back with
 // it.
 pub fn restore_tree(
-  edit trash: Trash,
+  take opened: Trash,
   request: Request,
   chosen: [Piece],
   merges: Bool,
   edit report: Report,
 ) {
-  var wanted = copy chosen
+  var trash = opened, wanted = copy chosen
   while not wanted.is_empty() {
     restore_in_rounds(edit trash, request, wanted, merges, edit report)
     trash.move_on(request.spellings(), edit report)
@@ -58,7 +58,7 @@ pub fn restore_tree(
 
 fn choose_again(trash: Trash, request: Request) -> List<Piece> {
   var repeated = Report {}  // What's wrong with the request has been said already.
-  choosing.choose(trash, request, edit repeated)
+  choosing.choose_to_restore(trash, request, edit repeated)
 }
 
 // A folder that comes back may give a home to a piece that had to stay, or bring more deletions

@@ -163,6 +163,27 @@ test "a file that takes the name during a restore isn't overwritten" with scenar
   })
 }
 
+test "an item goes back where it was, even if its folder is replaced during the put"
+    with scenarios {
+  with_files(() => {
+    operation = each(1..=160)
+    (outcome, replaced) = sim.pause_at_file_operation(
+      operation,
+      1m,
+      () => run_command("put d/b"),
+      _ => {
+        prepare("mv d g")
+        write_file("d/b", "new")
+      },
+    )
+
+    if operation == 160 { expect replaced is none }  // So no operation was left out.
+    if replaced is none { return }
+    if outcome.exit_code == 0 { _ = run_ok("restore --id 1") }
+    expect tree() == "c=C d/ d/b=new g/ g/b=B g/e/ g/e/a=A g/e/f=F"
+  }, has_births: true)
+}
+
 test "several runs at once lose nothing" with scenarios {
   set_time_limit(120s)
   with_files(() => {

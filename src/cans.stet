@@ -132,6 +132,13 @@ pub fn Can.take_in(self, number: Number, record: Record) {
       and to == "{number}"
   }
 
+  // It leaves the very folder that its record identifies.
+  claim before io.Folder.rename_new(folder, _, _, _, _) {
+    if record.parents.last() is some(parent) {
+      any folders.id_of(checked, _) returned id { checked.name == folder.name and id == parent.id }
+    }
+  }
+
   @top.rename_new(names.relative(record.path()), "{number}", durable: false, into: @items)
 }
 

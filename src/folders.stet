@@ -136,7 +136,7 @@ DiskBirths is Births {
 default Births = DiskBirths {}
 
 // `name` is the one that the folder has outside the trash.
-fn id_of(folder: io.Folder, name: Name) -> FolderId {
+pub fn id_of(folder: io.Folder, name: Name) -> FolderId {
   inode = file_details.metadata_of(folder).inode
   if Births.of(folder) is some(birth) and birth != 0 {
     :born(inode, birth)

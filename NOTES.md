@@ -30,6 +30,7 @@
   above the item that's on the same mount and that the user may write, as in `/tmp/.tree-trash-1000`.
 - `put link/` trashes the link, and not its target. `.`, `..`, `/`, a can, the home folder, and any
   folder or link on HOME's way to it are refused. One operand that fails doesn't stop the others.
+  One whose folder is replaced while `put` runs may be refused too.
 - An ID isn't used again, and a restore goes by the order of the IDs, and not by the clock.
   But two cans can share an ID, if one was copied or filled on another machine, or the index was removed.
   A restore by that ID is refused until a path tells them apart.

@@ -123,23 +123,34 @@ pub fn Can.save_records(self, numbered: [(Number, Record)]) {
 
 // Moves an item in. A link is moved as it is, and isn't followed.
 pub fn Can.take_in(self, number: Number, record: Record) {
-  claim never uses files except [io.Folder.rename_new]
-  claim before io.Folder.rename_new(folder, from, to, _, into) {
-    folder.name == @top.name
-      and from == names.relative(record.path())
-      and into is some(items)
-      and items.name == @items.name
-      and to == "{number}"
+  claim never uses files except [files.read, io.Folder.rename_new]
+  claim before io.Folder.rename_new(_, from, to, _, into) {
+    from == record.name and into is some(items) and items.name == @items.name and to == "{number}"
   }
 
-  // It leaves the very folder that its record identifies.
+  // It leaves the folder that has its record's path, and that its record identifies.
   claim before io.Folder.rename_new(folder, _, _, _, _) {
     if record.parents.last() is some(parent) {
-      any folders.id_of(checked, _) returned id { checked.name == folder.name and id == parent.id }
+      (any io.Folder.subfolder(top, way) returned opened {
+        top.name == @top.name
+          and way == names.relative(record.folder())
+          and opened.name == folder.name
+      })
+        and any folders.id_of(checked, _) returned id {
+          checked.name == folder.name and id == parent.id
+        }
+    } else {
+      folder.name == @top.name
     }
   }
 
-  @top.rename_new(names.relative(record.path()), "{number}", durable: false, into: @items)
+  parent = record.parents.last()
+    else return @top.rename_new(record.name, "{number}", durable: false, into: @items)
+
+  // Another folder may have taken the path since the record was made.
+  own = @top.subfolder(names.relative(record.folder()))
+  if folders.id_of(own, parent.name) != parent.id { fail own.error(record.name, :changed) }
+  own.rename_new(record.name, "{number}", durable: false, into: @items)
 }
 
 // Makes the moves so far durable. `left` has the folders that items left, as paths from the top.

@@ -120,7 +120,7 @@ fn put_in(top: [Name], home: [Name], targets: [Target], edit report: Report) {
       continue
     }
 
-    left.add(names.relative(path[..path.size - 1]))
+    left.add(names.relative(record.folder()))
     for size in 1..path.size { on_the_way.add(copy path[..size]) }
   }
 

@@ -22,8 +22,10 @@ pub data Record { removed_at: Moment, parents: List<Parent>, name: Name, id: Fol
 
 pub Record is Json { is_saved = true }
 
-// The item's old path, from the folder that holds the trash.
-pub fn Record.path(self) -> List<Name> { @parents.map(parent => parent.name) + [@name] }
+// The old paths of the item's folder and of the item, from the folder that holds the trash.
+pub fn Record.folder(self) -> List<Name> { @parents.map(parent => parent.name) }
+
+pub fn Record.path(self) -> List<Name> { @folder() + [@name] }
 
 test "a record can't name a place outside its folder" {
   saved = `{"removed_at":"2027-01-06T13:00:00Z","parents":[],"name":"NAME"}`

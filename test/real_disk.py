@@ -72,15 +72,22 @@ def test_one_merge_brings_back_a_large_tree():
     expect_each_is_in_one_place(paths)
 
 
-def test_a_rebuilt_folder_does_not_gain_an_acls_mask():
-    os.makedirs("shared/part")
+def share(path, kind):
+    """Sets the access or default ACL, and returns whether the disk has those."""
     # The owner and user 12345 may do anything, and the group and others may do nothing.
     entries = [(0x01, 7, -1), (0x02, 7, 12345), (0x04, 0, -1), (0x10, 7, -1), (0x20, 0, -1)]
     acl = struct.pack("<I", 2) + b"".join(struct.pack("<HHi", *entry) for entry in entries)
     try:
-        os.setxattr("shared", "system.posix_acl_access", acl)
+        os.setxattr(path, f"system.posix_acl_{kind}", acl)
     except OSError as error:
         print(f"this disk has no ACLs: {error}")
+        return False
+    return True
+
+
+def test_a_rebuilt_folder_does_not_gain_an_acls_mask():
+    os.makedirs("shared/part")
+    if not share("shared", "access"):
         return
 
     trash("put", "shared")
@@ -88,6 +95,23 @@ def test_a_rebuilt_folder_does_not_gain_an_acls_mask():
     assert os.stat("shared").st_mode & 0o777 == 0o700
 
 
+def test_a_rebuilt_folder_lets_in_nobody_that_the_old_one_kept_out():
+    # A can gets its top's default ACL when it's made.
+    if not share(os.path.dirname(ITEMS), "default"):
+        return
+
+    for group in range(8):
+        folder, mode = f"private{group}", 0o700 | group << 3
+        os.makedirs(f"{folder}/part")
+        os.chmod(folder, mode)
+        trash("put", folder)
+        trash("restore", f"{folder}/part")
+        # With an ACL, the group's bits are the most that user 12345 may do.
+        has_acl = "system.posix_acl_access" in os.listxattr(folder)
+        assert os.stat(folder).st_mode & 0o777 == (0o700 if has_acl else mode), oct(mode)
+
+
 test_kills_and_size()
 test_one_merge_brings_back_a_large_tree()
 test_a_rebuilt_folder_does_not_gain_an_acls_mask()
+test_a_rebuilt_folder_lets_in_nobody_that_the_old_one_kept_out()

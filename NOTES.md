@@ -52,7 +52,7 @@
 - If a restore can't bring a folder back, what was removed from that folder stays in the trash too.
 - A rebuilt folder has the old one's mode, owner and group, as far as the user may give them, but not
   its times, ACL or attributes. Its owner always has full access. Its group has none if the old group
-  can't be kept, or if there was an ACL.
+  can't be kept, if there was an ACL, or if it inherits one from the folder that holds the can.
 - Restoring a folder merges it into the one that was rebuilt for it, wherever that is now, and the
   rebuilt one's permissions stay. In any merge, an entry whose name is taken stays in the trash, and
   doesn't hold back the others.

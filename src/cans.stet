@@ -222,6 +222,8 @@ pub fn Can.rebuild(self, parent: Parent, path: Str) -> StandIn {
     mode &= 0o5707
   }
 
+  // Nor must those in an ACL that it has inherited.
+  if folders.has_acl(@folder.subfolder(draft)) { mode &= 0o7707 }
   file_details.set_metadata(@folder, draft, mode: mode)
   rebuilt = folders.describe(@folder, [draft], parent.name)
   stand_in = StandIn { rebuilt: rebuilt.id, replaces: parent.id }

@@ -145,15 +145,17 @@ pub fn id_of(folder: io.Folder, name: Name) -> FolderId {
   }
 }
 
+// With an ACL, the group's bits are a mask for its entries, and may be more than the group has.
+pub fn has_acl(folder: io.Folder) -> Bool {
+  FileInfo.get_attribute(folder.handle, "system.posix_acl_access") is :ok(_)
+}
+
 // Describes the folder at `path` below `start`. It fails if that's anything else, even a link to
 // one.
 pub fn describe(start: io.Folder, path: [Name], name: Name) -> Parent {
   folder = start.subfolder(names.relative(path))
   details = file_details.metadata_of(folder)
-
-  // With an ACL, the group's bits are a mask for its entries, and may be more than the group has.
-  has_acl = FileInfo.get_attribute(folder.handle, "system.posix_acl_access") is :ok(_)
-  mode = if has_acl { details.mode & 0o7707 } else { details.mode }
+  mode = if has_acl(folder) { details.mode & 0o7707 } else { details.mode }
   Parent { name, id: id_of(folder, name), mode, user: details.user, group: details.group }
 }
 

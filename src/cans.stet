@@ -162,6 +162,10 @@ pub fn Can.sync_moves_in(self, left: [Text]) {
 // Moves what's at `from` in items/ to `to` in the folder `into`. The system checks that the name is
 // free and moves the entry in one step, so nothing is replaced, even if it has only just appeared.
 pub fn Can.take_out(self, from: Str, into: io.Folder, to: Str) {
+  claim before io.Folder.rename_new(folder, moved, _, _, _) {
+    folder.name == @items.name and moved == from
+  }
+
   @items.rename_new(from, to, durable: false, into: into)
 }
 
@@ -209,6 +213,10 @@ pub fn Can.rebuild(self, parent: Parent, path: Str) -> StandIn {
   ]
   claim before io.Folder.append_lines(folder, name, _, _) {
     folder.name == @folder.name and name == stand_ins
+  }
+
+  claim before io.Folder.rename_new(folder, moved, _, _, _) {
+    folder.name == @folder.name and moved == draft
   }
 
   claim before file_details.set_metadata(_, name, _, _, _, _, _) { name == draft }

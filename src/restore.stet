@@ -17,6 +17,7 @@ import ./trash { Trash }
 // stand-in.
 pub fn restore(trash: Trash, chosen: [Piece], merges: Bool, edit report: Report) {
   // Nothing leaves the trash but the pieces, or what's inside them.
+  claim never uses io.Folder.rename_new except [cans.Can.take_out, cans.Can.rebuild]
   claim never uses cans.Can.take_out except [Restorer.move_out]
   claim before Restorer.move_out(_, moved, _) {
     any piece in chosen { brings_back(piece, moved) }

@@ -1,14 +1,32 @@
 # Notes
 
 ## Open questions
+- **May a restore unlock a read-only folder in the trash?** Linux won't move one, or anything out of it.
+  So with `d/ro` read-only, `put d; restore d` works, but after `restore d/a`, or a failed
+  `restore d/ro/b`, the rest of `d/ro` stays, with exit code 1, until the user runs `chmod` in the can.
+  Unlocking it would change an item's mode for a moment, and a kill could leave it so.
+- **Should a can that's out of sight be reported?** That's one whose disk is unmounted, whose folder was
+  moved or is itself in the trash, or that a removed index knew. It's only found from a path or a
+  working folder inside its folder. Otherwise `--since` passes over its items and exits with 0, despite
+  rule 8. Reporting it would fail every restore while a disk is unplugged.
 - **Should a merge print its lines in the order of the IDs, as every other restore does?** The ticket
   on merges lists `site/css/a.css` (ID 2) after `site/index.html` (ID 1), so they're printed that way,
   by the rule below. Plain order would be simpler: just the loop of `Restorer.restore_all`.
 - **Should every new name of a folder work in a request?** Two kinds don't, and the old path has to be
   given: the name under which a renamed folder was trashed in its turn (`put d/a; mv d g; put g`, and
   then `restore g/a`), and that of a renamed stand-in for a folder deep inside an item (`put d;
-  restore d/e/a; mv d/e d/f`, and then `restore d/f/b`, or `--tree d/f`). Items still go to the right
-  place. Finding those names would take a search of the whole can for each path.
+  restore d/e/a; mv d/e d/f`, and then `restore d/f/b`, or `--tree d/f`). If something else matches,
+  `--tree d/f` exits with 0 without `b`, despite rule 8. Finding those names would take a search of the
+  whole can for each path.
+- **Should a folder ever be merged into a stand-in that has another name?** It is now, so that the rest
+  follows a renamed stand-in. But if the original was only away, as in `put d/a; mv d /tmp; restore d/a;
+  mv /tmp/d g`, then `put g; restore g` empties `g` into `d`. So it does if a restore is killed just
+  after it has brought a folder back beside its stand-in. Merging only by the same name would end that.
+- **Should a folder get its own permissions back once all of it is restored?** After `put d;
+  restore d/a; restore d`, the stand-in stays, and the ACL, attributes and times of `d` are gone for good.
+- **Should an item follow its folder into a desktop's trash?** It does now, as into any other place.
+- **Should `--tree link` follow the link, as `--tree link/` does?** Now it says that nothing matches.
+- **Should `--since 'yesterday 12:00' --until 18:00` end yesterday?** A bare time is always today's.
 
 ## Rules that must always hold
 1. A restore never overwrites something that has the old name now.

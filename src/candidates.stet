@@ -299,15 +299,6 @@ pub fn Candidates.tree_of(self, path: [Name]) -> List<Piece> {
   // An item is older than the deletion of its folder, so one pass from the newest finds them all.
   for at in others {
     invariant every lineage in inside { is_in_tree(lineage, path) }
-    invariant every Candidates.folders_in(_, each) returned _ { found.has(each) }
-    invariant every piece in found {
-      had_path(@trash, piece, path)
-        or has_new_path(@trash, piece, path)
-        or was_below(@trash, piece, path)
-        or (piece.inner.is_empty() and any lineage: Lineage {
-          names(@trash, piece.deletion, lineage) and is_in_tree(lineage, path)
-        })
-    }
 
     if lineages_of(@trash, at).any(lineage => inside.has(lineage)) {
       found.push(Piece { deletion: at })

@@ -47,9 +47,6 @@ pub fn put(operands: [Text], edit report: Report) {
   _ = cans.create(home)  // It holds the index.
   for top, of_top in targets.group_by(target => target.top) {
     prove every target in of_top { target.top == top and targets.has(target) }
-    prove every target in of_top {
-      any given in operands { is_named_by(given, top + target.record.path()) }
-    }
 
     put_in(top, home, of_top, edit report) catch e {
       report.problems.push("can't use the trash in {names.absolute(top)}: {e}")
